@@ -38,3 +38,15 @@ pub fn Graph.add_attack(edit self, attacker: Size, target: Size) {
   @targets[attacker].push(target)
   @attackers[target].push(attacker)
 }
+
+pub fn Graph.add_attacks(edit self, attacker: Size, targets: [Size]) {
+  claim @size() == old @size()
+  claim every to in 0..@size() {
+    every from in 0..@size() {
+      @attackers[to].has(from)
+        == ((old @attackers)[to].has(from) or (from == attacker and targets.has(to)))
+    }
+  }
+
+  for target in targets { @add_attack(attacker, target) }
+}

@@ -1,0 +1,32 @@
+// Lays a debate out as an outline, with each claim below the one that it's nested under.
+import ./debate { Debate }
+
+// `proposal` is the claim at the top of this row's thread.
+pub data Row { index: Size, depth: Size, proposal: Size }
+
+pub type Outline { pub readonly rows: List<Row>, positions: List<Size> }
+
+pub fn Outline.new(source: Debate) -> Outline {
+  // These lists are backward, since they go on a stack. A thread may be too deep for recursion.
+  var children = List.filled(source.size(), List<Size>()), stack = List<Row>()
+  for index in reverse source.order {
+    if source.claims[index].parent is some(parent) {
+      children[parent].push(index)
+    } else {
+      stack.push(Row { index, depth: 0, proposal: index })
+    }
+  }
+
+  var rows = List<Row>(), positions = List.filled(source.size(), Size(0))
+  while stack.pop() is some(row) {
+    positions[row.index] = rows.size
+    rows.push(row)
+    for index in children[row.index] { stack.push(Row { ..row, index, depth: row.depth + 1 }) }
+  }
+
+  if rows.size != source.size() { panic("every claim is nested under a proposal") }
+  Outline { rows, positions }
+}
+
+// Returns the position in `rows` of the claim with this index.
+pub fn Outline.position(self, index: Size) -> Size { @positions[index] }

@@ -1,0 +1,44 @@
+// Debates for tests, written as outlines.
+import ./debate { Debate }
+import ./outline { Outline }
+import ./wording
+
+// Each line is a claim, indented by two spaces a level. Claims are numbered from 1, and each " >3"
+// at the end of a line is a cross-link.
+pub fn parse(source: Str) -> Debate {
+  var built = Debate.new(), path = List<Size>(), links = List<(Size, Size)>()
+  for line in source.lines() {
+    path.truncate((line.size - line.trim_start().size) / 2)
+    parts = line.split('>').list()
+    text = wording.tidy(parts[0]) else panic("a sample has no blank lines")
+    index = built.add(text, path.last()) catch _ { panic("a sample is small") }
+    path.push(index)
+    for part in parts[1..] {
+      links.push((index, (part.trim().to_int() else panic("a link is a number")) - 1))
+    }
+  }
+
+  for (attacker, target) in links { built.toggle_link(attacker, target) }
+  built
+}
+
+// Writes a debate in the form that `parse` reads.
+pub fn written(source: Debate) -> Text {
+  lines = Outline.new(source).rows.map(row => {
+    shown = source.claims[row.index]
+    links = shown.links.map(link => " >{source.claims[link].number}").join("")
+    "{"  ".repeat(row.depth)}{shown.text}{links}"
+  })
+
+  lines.join("\n")
+}
+
+// Its proposal falls, since nobody has answered #4.
+pub fn launch() -> Debate {
+  parse("""
+    Ship on Friday
+      The tests are flaky
+        We fixed them
+      Nobody is on call
+    """)
+}
