@@ -26,6 +26,12 @@ pub fn Debate.new() -> Debate { Debate {} }
 
 pub fn Debate.size(self) -> Size { @claims.size }
 
+pub fn Debate.label(self, index: Size) -> Text { "#{@claims[index].number}" }
+
+pub fn Debate.labels(self, indexes: [Size]) -> Text {
+  indexes.map(index => @label(index)).join(", ")
+}
+
 pub spec fn Claim.attacks(self, target: Size) -> Bool {
   @parent == some(target) or @links.has(target)
 }

@@ -24,3 +24,6 @@ pub fn Judged.verdict(self, index: Size) -> Verdict { @rulings[index].verdict }
 pub fn Judged.count(self, verdict: Verdict) -> Size {
   @rulings.count(ruling => ruling.verdict == verdict)
 }
+
+// Returns words such as "#3 falls".
+pub fn Judged.finding(self, index: Size) -> Text { "{@debate.label(index)} {@verdict(index).verb}" }

@@ -4,7 +4,11 @@ part proofs/verdicts
 
 import ./graph { Graph }
 
-pub type Verdict = stands | falls | undecided
+pub table Verdict | mark: Str | verb: Str      | adjective: Str {
+  stands          | "✓"       | "stands"       | "standing"
+  falls           | "✗"       | "falls"        | "fallen"
+  undecided       | "?"       | "is undecided" | "undecided"
+}
 
 // `step` says when the claim was settled. It means nothing for one that's undecided.
 pub data Ruling { verdict: Verdict, step: Size }
