@@ -1,5 +1,6 @@
 // The claims of a debate, how they're nested and linked, and the ways to change them.
 import ./graph { Graph }
+import ./outline { Outline }
 import ./wording { Wording }
 
 // What people call a claim, as in #3. Unlike the claim's index, it never changes.
@@ -20,7 +21,10 @@ pub type Debate {
 
 pub table Refusal | message: Str {
   out_of_numbers  | "This map has used up its claim numbers."
+  under_itself    | "A claim can't be nested under itself or its own replies. Use a cross-link."
 }
+
+pub type Direction = up | down
 
 pub fn Debate.new() -> Debate { Debate {} }
 
@@ -95,4 +99,64 @@ pub fn Debate.toggle_link(edit self, attacker: Size, target: Size) {
       changed.links.push(target)
     }
   })
+}
+
+// Nests a claim last under another, or makes it a proposal. Its replies and cross-links go with it.
+pub fn Debate.move(edit self, index: Size, parent: Size?) {
+  require index < @size()
+
+  claim if fails { self == old self }
+  claim if succeeds {
+    @claims[index].value == Claim { ..(old @claims)[index].value, parent }
+  }
+
+  claim @size() == old @size()
+  claim every other in 0..@size() { other == index or @claims[other] == (old @claims)[other] }
+
+  if parent == @claims[index].parent { return }
+  if parent is some(target) and @is_within(target, index) { fail Refusal.under_itself }
+
+  @claims[index].edit_value(changed => changed.parent = parent)
+  @order.retain(other => other != index)
+  @order.push(index)
+}
+
+fn Debate.is_within(self, index: Size, ancestor: Size) -> Bool {
+  var at = index
+  while at != ancestor { at = @claims[at].parent else return false }
+  true
+}
+
+// Swaps a claim with the sibling above or below it, if there is one.
+pub fn Debate.reorder(edit self, index: Size, direction: Direction) {
+  claim @claims == old @claims
+
+  parent = @claims[index].parent
+  at = @order.find(index) else panic("every claim has a place in the order")
+  neighbor = match direction {
+    :up => @order[..at].find_last_where(other => @claims[other].parent == parent)
+    :down => @order[at + 1..]
+      .find_where(other => @claims[other].parent == parent)
+      .map(offset => Size(at + 1 + offset))
+  }
+
+  if neighbor is some(place) { @order.swap(at, place) }
+}
+
+// Removes a claim, all that's nested under it, and the cross-links to those. The claims that are
+// left keep their numbers, but not their indexes.
+pub fn Debate.remove(edit self, index: Size) {
+  removed = Set.of(Outline.new(self).thread(index).map(row => row.index))
+  var kept = List<Frozen<Claim>>(), new_indexes = List<Size?>()
+  for at, each in @claims {
+    new_indexes.push(if removed.has(at) { none } else { kept.size })
+    if not removed.has(at) { kept.push(each) }
+  }
+
+  @order = @order.filter_map(at => new_indexes[at])
+  @claims = kept.map(each => Frozen.of(Claim {
+    ..each.value,
+    parent: if each.parent is some(parent) { new_indexes[parent] } else { none },
+    links: each.links.filter_map(link => new_indexes[link]),
+  }))
 }

@@ -1,5 +1,5 @@
 import ./judged { Judged }
-import ./samples { launch, parse, written }
+import ./samples { Step, after_steps, launch, parse, written }
 import ./verdicts { Verdict }
 
 fn verdicts_of(source: Debate) -> List<Verdict> {
@@ -33,4 +33,73 @@ test "rewording keeps a claim's place and links" {
 test "a claim is refused once the numbers have run out" {
   var sample = Debate { next_number: Int.max_value() }
   expect sample.add("a", none) fails :out_of_numbers
+}
+
+test "a moved claim takes its replies and links along, and attacks its new parent" {
+  var sample = parse("a\n  b >5\n    c\nd\n  e")
+  sample.move(1, 3)
+  expect written(sample) == "a\nd\n  e\n  b >5\n    c"
+  sample.move(2, none)
+  expect written(sample) == "a\nd\n  e\n  b >5\nc"
+  expect verdicts_of(sample) == [:stands, :stands, :stands, :falls, :falls]
+}
+
+test "a claim can't be moved under itself or its replies" {
+  var sample = launch()
+  expect sample.move(0, each(0, 1, 2)) fails :under_itself
+  expect sample == launch()
+}
+
+test "reordering passes over claims that aren't siblings, and stops at the ends" {
+  var sample = launch()
+  sample.reorder(1, :up)
+  sample.reorder(3, :down)
+  expect sample == launch()
+  sample.reorder(1, :down)
+  expect Outline.new(sample).rows.map(row => row.index) == [0, 3, 1, 2]
+  expect verdicts_of(sample) == verdicts_of(launch())
+  sample.reorder(1, :up)
+  expect sample == launch()
+}
+
+test "removing a claim removes its replies and the links to them, and frees no number" {
+  var sample = parse("a\n  b\n    c\n  d >3 >5\ne\n  f")
+  sample.remove(1)
+  _ = sample.add("g", none)
+  expect written(sample) == "a\n  d >5\ne\n  f\ng"
+  expect sample.claims.map(kept => kept.number) == [1, 4, 5, 6, 7]
+}
+
+test "whatever is done, each claim is shown once, right under its parent" (steps: List<Step>) {
+  sample = after_steps(steps)
+  rows = Outline.new(sample).rows
+  expect rows.map(row => row.index).sorted() == List.filled_by(sample.size(), index => Size(index))
+  for at, row in rows {
+    above = rows[..at].last_where(other => other.depth < row.depth)
+    expect above?.index == sample.claims[row.index].parent
+  }
+}
+
+// Returns the numbers at the two ends of each attack.
+fn numbered_attacks(source: Debate) -> List<(Number, Number)> {
+  var found = List<(Number, Number)>()
+  for attacker, targets in source.graph().targets {
+    for target in targets {
+      found.push((source.claims[attacker].number, source.claims[target].number))
+    }
+  }
+
+  found
+}
+
+test "a removal leaves the other claims and their attacks alone" (steps: List<Step>, choice: u8) {
+  before = after_steps(steps)
+  var after = copy before
+  index = choice % before.size()
+  after.remove(index)
+
+  left = after.claims.map(kept => kept.number)
+  for at, was in before.claims { expect left.has(was.number) != before.is_within(at, index) }
+  expect numbered_attacks(after)
+    == numbered_attacks(before).filter(ends => left.has(ends.0) and left.has(ends.1))
 }

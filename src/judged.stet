@@ -27,3 +27,23 @@ pub fn Judged.count(self, verdict: Verdict) -> Size {
 
 // Returns words such as "#3 falls".
 pub fn Judged.finding(self, index: Size) -> Text { "{@debate.label(index)} {@verdict(index).verb}" }
+
+// Debates that differ only in their order, as `Debate.reorder` leaves them, get the same verdicts.
+pub proof fn order_never_changes_a_verdict(before: Judged, after: Judged) {
+  require before.debate.claims == after.debate.claims
+
+  claim every index in 0..before.debate.claims.size {
+    before.verdict(index) == after.verdict(index)
+  }
+
+  verdicts.verdicts_are_unique(before.graph, before.rulings, after.graph, after.rulings)
+}
+
+// The team is never told that both sides of a disagreement are right.
+pub proof fn standing_claims_never_conflict(map: Judged, attacker: Size, target: Size) {
+  require attacker < map.debate.claims.size, target < map.debate.claims.size
+  require map.debate.claims[attacker].parent == some(target)
+    or map.debate.claims[attacker].links.has(target)
+
+  claim not (map.verdict(attacker) is :stands and map.verdict(target) is :stands)
+}

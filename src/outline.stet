@@ -30,3 +30,11 @@ pub fn Outline.new(source: Debate) -> Outline {
 
 // Returns the position in `rows` of the claim with this index.
 pub fn Outline.position(self, index: Size) -> Size { @positions[index] }
+
+// Returns the rows of a claim and of all that's nested under it.
+pub fn Outline.thread(self, index: Size) -> [Row] {
+  start = @position(index)
+  var end = start + 1
+  while end < @rows.size and @rows[end].depth > @rows[start].depth { end += 1 }
+  @rows[start..end]
+}

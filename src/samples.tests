@@ -1,5 +1,5 @@
 // Debates for tests, written as outlines.
-import ./debate { Debate }
+import ./debate { Debate, Direction }
 import ./outline { Outline }
 import ./wording
 
@@ -41,4 +41,41 @@ pub fn launch() -> Debate {
         We fixed them
       Nobody is on call
     """)
+}
+
+// A generated change. Each number picks one of the claims that exist by then.
+pub type Step =
+  | propose
+  | object(u8)
+  | exchange(u8)
+  | link(u8, u8)
+  | move(u8, u8?)
+  | reorder(u8, Direction)
+  | remove(u8)
+
+// Returns a debate that has at least one claim.
+pub fn after_steps(steps: [Step]) -> Debate {
+  var built = launch()
+  for step in steps {
+    size = built.size()
+    match step {
+      :propose => _ = built.add("proposal", none)
+      :object(target) => _ = built.add("objection", target % size)
+      :exchange(target) => {
+        objection = built.add("objection", target % size)
+        _ = built.add("reply", objection)
+      }
+      :link(attacker, target) => built.toggle_link(attacker % size, target % size)
+      :move(moved, parent) => built.move(
+        moved % size,
+        parent.map(choice => Size(choice % size)),
+      ) catch :under_itself {}
+      :reorder(moved, direction) => built.reorder(moved % size, direction)
+      :remove(removed) => built.remove(removed % size)
+    }
+
+    if built.size() == 0 { _ = built.add("fresh start", none) }
+  }
+
+  built
 }
