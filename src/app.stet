@@ -1,5 +1,5 @@
 // The state of the interface, and what the user can do to it. It knows nothing of keys or files.
-import ./debate { Debate }
+import ./debate { Debate, Direction }
 import ./judged { Judged }
 import ./outline { Outline }
 import ./verdicts
@@ -10,6 +10,12 @@ pub type Mode = browsing | typing(Prompt)
 // What the text that's being typed is for.
 pub type Prompt = proposal | objection | rewording
 
+// A claim that's waiting for the user to choose its target with the cursor.
+pub data Held { index: Size, purpose: Purpose }
+pub type Purpose = move | link
+
+type Version { debate: Frozen<Debate>, selected: Size? }
+
 pub type App {
   // The state is copied at each key, so its large parts are frozen.
   pub readonly map: Frozen<Judged>,
@@ -17,9 +23,12 @@ pub type App {
   // The index of the claim under the cursor. It's none only if the map is empty.
   pub readonly selected: Size?,
   pub readonly mode: Mode = :browsing,
+  pub readonly held: Held? = none,
   pub typed: Text = "",
   // What the last key did.
   pub notice: Text = "",
+  past: List<Version> = [],
+  future: List<Version> = [],
 }
 
 pub fn App.new(take source: Debate) -> App {
@@ -34,10 +43,17 @@ pub fn App.new(take source: Debate) -> App {
 pub fn App.select(edit self, index: Size) {
   require index < @map.debate.size()
 
+  if @selected == some(index) { return }
   @selected = index
+  @notice = if @held is some(held) { @preview(held, index) } else { "" }
 }
 
-pub fn App.cancel(edit self) { @mode = :browsing }
+pub fn App.move_cursor(edit self, rows: Int) {
+  index = @selected else return
+  if @outline.rows.get(@outline.position(index) + rows) is some(row) { @select(row.index) }
+}
+
+pub fn App.close_dialog(edit self) { @mode = :browsing }
 
 pub fn App.start_typing(edit self, prompt: Prompt) {
   if @selected is none and prompt is not :proposal { return }
@@ -63,7 +79,80 @@ pub fn App.finish_typing(edit self) {
   }
 }
 
-// Every change to the debate goes through here. `action` returns the claim to select afterward.
+pub fn App.reorder(edit self, direction: Direction) {
+  @change_selected("Reordered.", (edit draft, index) => draft.reorder(index, direction))
+}
+
+pub fn App.make_proposal(edit self) {
+  @change_selected("Moved.", (edit draft, index) => draft.move(index, none))
+}
+
+pub fn App.delete(edit self) {
+  index = @selected else return
+  count = @outline.thread(index).size
+  above = max(@outline.position(index) - 1, 0)
+  @change("Deleted {count.with_noun("claim", "claims")} (u undoes).", (edit draft) => {
+    draft.remove(index)
+    Outline.new(draft).rows.get(above)?.index
+  })
+}
+
+pub fn App.hold(edit self, purpose: Purpose) {
+  @held = Held { index: @selected else return, purpose }
+  @notice.clear()
+}
+
+// Lets go of the held claim with nothing changed, and puts the cursor back on it.
+pub fn App.release(edit self) {
+  held = @held.take() else return
+  @selected = held.index
+  @notice.clear()
+}
+
+// Moves or links the held claim to the one under the cursor.
+pub fn App.place(edit self) {
+  held = @held else return
+  target = @selected else return
+  @release()
+  done = match held.purpose {
+    :move => "Moved."
+    :link => if @map.debate.claims[held.index].links.has(target) { "Unlinked." } else { "Linked." }
+  }
+
+  @change_selected(done, (edit draft, _) => held.apply(edit draft, target))
+}
+
+fn Held.apply(self, edit draft: Debate, target: Size) {
+  match @purpose {
+    :move => draft.move(@index, target)
+    :link => draft.toggle_link(@index, target)
+  }
+}
+
+// Says what would happen if the held claim were placed on the target.
+fn App.preview(self, held: Held, target: Size) -> Text {
+  var draft = copy @map.debate
+  held.apply(edit draft, target) catch refusal { return refusal.message }
+  "If you press Enter, {describe_changes(@map.value, Judged.new(draft)) else "no verdict changes"}."
+}
+
+pub fn App.undo(edit self) {
+  version = @past.pop() else return
+  @future.push(@version())
+  @show(version.debate.value, version.selected, "Undone.")
+}
+
+pub fn App.redo(edit self) {
+  version = @future.pop() else return
+  @past.push(@version())
+  @show(version.debate.value, version.selected, "Redone.")
+}
+
+fn App.version(self) -> Version {
+  Version { debate: Frozen.of(@map.debate), selected: @selected }
+}
+
+// Every new change to the debate goes through here. `action` returns the claim to select afterward.
 fn App.change(edit self, done: Str, action: fn(edit Debate) -> Size? fails debate.Refusal) {
   var draft = copy @map.debate
   selected = action(edit draft) catch refusal {
@@ -72,6 +161,8 @@ fn App.change(edit self, done: Str, action: fn(edit Debate) -> Size? fails debat
   }
 
   if draft == @map.debate { return }
+  @past.push(@version())
+  @future.clear()
   @show(draft, selected, done)
 }
 
@@ -87,11 +178,14 @@ fn App.show(edit self, take source: Debate, selected: Size?, done: Str) {
   @outline = Frozen.of(Outline.new(source))
   before = replace(edit @map, Frozen.of(Judged.new(source)))
   @selected = selected
-  @notice = "{done} {describe_changes(before.value, @map.value)}"
+  @notice = match describe_changes(before.value, @map.value) {
+    some(changes) => "{done} Now {changes}."
+    none => "{done} No verdict changed."
+  }
 }
 
 // Says which claims have a different verdict than they had, with proposals first.
-fn describe_changes(before: Judged, after: Judged) -> Text {
+fn describe_changes(before: Judged, after: Judged) -> Text? {
   var earlier = Map<debate.Number, verdicts.Verdict>()
   for index, each in before.debate.claims { earlier[each.number] = before.verdict(index) }
 
@@ -100,7 +194,7 @@ fn describe_changes(before: Judged, after: Judged) -> Text {
     if earlier.get(each.number) is some(was) and was != after.verdict(index) { changed.push(index) }
   }
 
-  if changed.is_empty() { return "No verdict changes." }
+  if changed.is_empty() { return none }
   changed.sort_by(index => after.debate.claims[index].parent is not none)
-  "Now {changed.map(index => after.finding(index)).join(", ")}."
+  changed.map(index => after.finding(index)).join(", ")
 }

@@ -1,4 +1,4 @@
-// What each key does. The outline's list handles the keys that move the cursor up and down.
+// What each key does. The outline's list handles the arrows, Home, End and the page keys.
 import extra/term_ui as ui
 import ./app { App }
 
@@ -6,5 +6,25 @@ pub fn browse(edit state: App) {
   if ui.is_pressed(:char('n'), help: "new") { state.start_typing(:proposal) }
   if ui.is_pressed(:char('a'), help: "attack") { state.start_typing(:objection) }
   if ui.is_pressed(:char('e')) { state.start_typing(:rewording) }
+  if ui.is_pressed(:char('d')) { state.delete() }
+  if ui.is_pressed(:char('m'), help: "move") { state.hold(:move) }
+  if ui.is_pressed(:char('l'), help: "link") { state.hold(:link) }
+  if ui.is_pressed(:char('p')) { state.make_proposal() }
+  if ui.is_pressed(:char('K')) { state.reorder(:up) }
+  if ui.is_pressed(:char('J')) { state.reorder(:down) }
+  if ui.is_pressed(:char('u')) { state.undo() }
+  if ui.is_pressed(:char('U')) { state.redo() }
+  navigate(edit state)
+}
+
+pub fn choose_target(edit state: App) {
+  if ui.is_pressed(:enter, help: "choose") { state.place() }
+  if ui.is_pressed(:escape, help: "cancel") { state.release() }
+  navigate(edit state)
+}
+
+fn navigate(edit state: App) {
+  if ui.is_pressed(:char('k')) { state.move_cursor(-1) }
+  if ui.is_pressed(:char('j')) { state.move_cursor(1) }
   if ui.is_pressed(:char('q'), help: "quit") { ui.quit() }
 }

@@ -22,12 +22,9 @@ pub fn show(edit state: App) {
   header(state)
   outline_panel(edit state)
   ui.label(state.notice, style: Style { bold: true })
-  match state.mode {
-    :browsing => keys.browse(edit state)
-    :typing(prompt) => prompt_dialog(edit state, prompt)
-  }
-
+  if state.held is none { keys.browse(edit state) } else { keys.choose_target(edit state) }
   ui.key_help()
+  if state.mode is :typing(prompt) { prompt_dialog(edit state, prompt) }
 }
 
 // The totals also serve as the legend.
@@ -44,7 +41,7 @@ fn header(state: App) {
 }
 
 fn outline_panel(edit state: App) {
-  ui.panel("Claims", width: :fill, height: :fill, () => {
+  ui.panel(outline_title(state), width: :fill, height: :fill, () => {
     selected = state.selected else return ui.text("The map is empty. Press n to enter a proposal.")
     rows = state.outline.rows
     position = ui.list(
@@ -55,6 +52,15 @@ fn outline_panel(edit state: App) {
     )
     state.select(rows[position].index)
   })
+}
+
+fn outline_title(state: App) -> Text {
+  held = state.held else return "Claims"
+  subject = state.map.debate.label(held.index)
+  match held.purpose {
+    :move => "Move {subject} under which claim?"
+    :link => "Link {subject} to which claim? Choose a linked one to unlink it"
+  }
 }
 
 fn claim_row(state: App, row: Row) {
@@ -71,6 +77,10 @@ fn claim_row(state: App, row: Row) {
       text: " → {state.map.debate.labels(shown.links)}",
       style: Style { color: :cyan },
     })
+  }
+
+  if state.held?.index == some(row.index) {
+    runs.push(Run { text: " ◀ held", style: Style { color: :cyan, bold: true } })
   }
 
   ui.row(() => {
@@ -100,7 +110,7 @@ fn prompt_dialog(edit state: App, prompt: Prompt) {
     }
 
     if ui.text_input("text", edit state.typed, max_rows: 5) { state.finish_typing() }
-    if ui.is_pressed(:escape) { state.cancel() }
+    if ui.is_pressed(:escape) { state.close_dialog() }
     ui.label("Enter confirms, Esc cancels", style: muted, align: :right)
   })
 }

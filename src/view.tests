@@ -53,3 +53,64 @@ test "a deep reply stays on the screen" {
   driver.press("aNo\r".repeat(59) + "aThe last word\r")
   expect driver.screen.contains("depth 60 ↳ ✓ #61 The last word")
 }
+
+test "a move shows its effect before it's made" {
+  var driver = Driver.new(launch())
+  driver.press("jjjmkk")
+  expect driver.screen.contains("Move #4 under which claim?")
+  expect driver.screen.contains("If you press Enter, #1 stands.")
+  expect driver.state.map.debate == launch()
+  driver.press("\r")
+  expect driver.screen.contains("Moved. Now #1 stands.") and driver.state.selected == 3
+}
+
+test "a move under the claim's own reply is refused, and Esc cancels one" {
+  var driver = Driver.new(launch())
+  driver.press("jmj\r")
+  expect driver.screen.contains("can't be nested under itself")
+  driver.press("mjj\x1b")
+  expect driver.state.map.debate == launch() and driver.state.selected == 1
+}
+
+test "a cross-link can close a circle, and choosing it again removes it" {
+  var driver = Driver.new(parse("Tabs\n  Spaces"))
+  driver.press("lj\r")
+  expect driver.screen.contains("? #1 Tabs → #2") and driver.screen.contains("? 2 undecided")
+  driver.press("lj\r")
+  expect driver.screen.contains("Unlinked. Now #1 falls, #2 stands.")
+}
+
+test "siblings are reordered, and an objection can become a proposal" {
+  var driver = Driver.new(parse("a\n  b\n  c"))
+  driver.press("jJ")
+  expect driver.outline() == "a\n  c\n  b" and driver.screen.contains("No verdict changed.")
+  driver.press("Kjp")
+  expect driver.outline() == "a\n  b\nc"
+}
+
+test "a deletion can be undone and redone, until something else changes" {
+  var driver = Driver.new(launch())
+  driver.press("d")
+  expect driver.screen.contains("Deleted 4 claims") and driver.state.selected is none
+  driver.press("uu")
+  expect driver.state.map.debate == launch()
+  driver.press("U")
+  expect driver.outline() == ""
+  driver.press("ujdU")
+  expect driver.outline() == "Ship on Friday\n  Nobody is on call" and driver.state.selected == 0
+}
+
+test "any keys leave the cursor on a claim, and can all be undone" (choices: List<u8>) {
+  gestures = [
+    "nx\r", "ay\r", "ez\r", "d", "m", "l", "p", "j", "k", "J", "K", "u", "U", "\r", "\x1b",
+  ]
+  var driver = Driver.new(launch(), (40, 12))
+  for choice in choices.first_items(30) {
+    driver.press(gestures[choice % gestures.size])
+    size = driver.state.map.debate.size()
+    expect if driver.state.selected is some(index) { index < size } else { size == 0 }
+  }
+
+  for _ in choices { driver.state.undo() }
+  expect driver.state.map.debate == launch()
+}
