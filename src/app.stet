@@ -27,6 +27,9 @@ pub type App {
   pub typed: Text = "",
   // What the last key did.
   pub notice: Text = "",
+  pub readonly is_unsaved: Bool = false,
+  // Why the last save failed. Unlike a notice, it stays until a save works.
+  pub save_error: Text? = none,
   past: List<Version> = [],
   future: List<Version> = [],
 }
@@ -148,6 +151,11 @@ pub fn App.redo(edit self) {
   @show(version.debate.value, version.selected, "Redone.")
 }
 
+pub fn App.mark_saved(edit self) {
+  @is_unsaved = false
+  @save_error = none
+}
+
 fn App.version(self) -> Version {
   Version { debate: Frozen.of(@map.debate), selected: @selected }
 }
@@ -178,6 +186,7 @@ fn App.show(edit self, take source: Debate, selected: Size?, done: Str) {
   @outline = Frozen.of(Outline.new(source))
   before = replace(edit @map, Frozen.of(Judged.new(source)))
   @selected = selected
+  @is_unsaved = true
   @notice = match describe_changes(before.value, @map.value) {
     some(changes) => "{done} Now {changes}."
     none => "{done} No verdict changed."

@@ -1,4 +1,6 @@
 // The claims of a debate, how they're nested and linked, and the ways to change them.
+part debate_json
+
 import ./graph { Graph }
 import ./outline { Outline }
 import ./wording { Wording }

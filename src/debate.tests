@@ -103,3 +103,41 @@ test "a removal leaves the other claims and their attacks alone" (steps: List<St
   expect numbered_attacks(after)
     == numbered_attacks(before).filter(ends => left.has(ends.0) and left.has(ends.1))
 }
+
+test "a saved debate reads back the same" (steps: List<Step>, text: Text) {
+  var sample = after_steps(steps)
+  if wording.tidy(text) is some(tidied) { sample.reword(0, tidied) }
+  reopened = Debate.from_json(sample.to_json())
+  expect reopened.claims == sample.claims and reopened.next_number == sample.next_number
+  expect Outline.new(reopened).rows == Outline.new(sample).rows
+}
+
+// Reads a file that has claim #1 and then this one.
+fn read_with(entry: Str) -> Debate {
+  Debate.from_json(`{"next_number": 9, "claims": [{"number": 1, "text": "a"}, ` + entry + "]}")
+}
+
+test "a file whose claims don't fit together is refused" {
+  expect written(read_with(`{"number": 8, "text": "b", "under": 1, "links": [8]}`)) == "a\n  b >8"
+  expect read_with(`{"number": 1, "text": "b"}`) fails InvalidClaim { flaw: :repeated_number, .. }
+  expect read_with(`{"number": 9, "text": "b"}`) fails InvalidClaim { flaw: :number_too_high, .. }
+  expect read_with(`{"number": 2, "text": "b", "under": 2}`) fails InvalidClaim {
+    flaw: :unknown_parent,
+    ..,
+  }
+
+  expect read_with(`{"number": 2, "text": "b", "links": [3]}`) fails InvalidClaim {
+    flaw: :unknown_link,
+    ..,
+  }
+
+  expect read_with(`{"number": 2, "text": "b", "links": [1, 1]}`) fails InvalidClaim {
+    flaw: :repeated_link,
+    ..,
+  }
+}
+
+test "a file with unsafe text, or a field that a save would drop, is refused" {
+  expect read_with(`{"number": 2, "text": "\u001b[2J"}`) fails json.Error { .. }
+  expect read_with(`{"number": 2, "text": "b", "author": "Ann"}`) fails json.Error { .. }
+}

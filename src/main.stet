@@ -1,4 +1,4 @@
-// objections
+// objections FILE
 //
 // An argument map that works out which claims stand, fall or remain undecided.
 import cli
@@ -7,21 +7,41 @@ import screen_io { ScreenIo }
 import terminal
 import extra/term_ui as ui
 import ./app { App }
-import ./debate { Debate }
+import ./map_file { MapFile }
 import ./view
 
-// Maps a debate, and works out which claims stand.
-data Options is cli.Cli {}
+// Maps a debate, and works out which claims stand. The map is saved in FILE as it changes.
+data Options { file: cli.File }
+
+Options is cli.Cli { file as "FILE" }
 
 // How long the program has to finish after a signal such as SIGTERM.
 const time_to_stop = 5s
+const save_interval = 250ms
+
+type State { app: App, file: MapFile }
+
+// The user can go on working after a failure, and the save is tried again.
+fn autosave(path: Path, edit state: State) {
+  state.file.save(path, state.app.map.debate) catch e {
+    state.app.save_error = "{e}"
+    return
+  }
+
+  state.app.mark_saved()
+}
 
 // Takes over the terminal, runs the view until it ends, and then puts the terminal back.
-fn run_on_screen(edit app: App) -> ui.Ending {
+fn run_on_screen(path: Path, edit state: State) -> ui.Ending {
   (ending, received) = terminal.full_screen(time_to_stop, screen => with ScreenIo = screen.io() {
-    ui.run(edit app, (edit draft, edit provider) => with ui.View = edit provider {
-      view.show(edit draft)
-    })
+    ui.run(
+      edit state,
+      ui.Options { uses_alt: false },
+      (edit draft, edit provider) => with ui.View = edit provider {
+        view.show(edit draft.app)
+        if draft.app.is_unsaved and ui.every("save", save_interval) { autosave(path, edit draft) }
+      },
+    )
   })
 
   // If a signal stopped the program, it exits by that signal once main has returned.
@@ -30,15 +50,26 @@ fn run_on_screen(edit app: App) -> ui.Ending {
 }
 
 fn main() -> u8 {
-  _ = cli.read<Options>("objections") catch e { return cli.report(e) }
-  var app = App.new(Debate.new())
-  ending = run_on_screen(edit app) catch e {
-    return io.report(1, "objections: can't use the terminal: {e}")
+  options = cli.read<Options>("objections") catch e { return cli.report(e) }
+  path = options.file.path()
+  (file, opened) = map_file.open(path) catch e {
+    return io.report(1, "objections: can't open the map: {e}")
   }
 
-  // Save the user's work however it ended, but act on what they chose only after a quit.
-  match ending {
+  var state = State { app: App.new(opened), file }
+  exit_code: u8 = match run_on_screen(path, edit state) {
     :quit => 0
     :interrupted => 130  // as a shell reports Ctrl-C
+  } catch e {
+    io.report(1, "objections: can't use the terminal: {e}")
   }
+
+  if state.app.is_unsaved {
+    state.file.save(path, state.app.map.debate) catch e {
+      Console.print(state.app.map.debate.to_json())
+      return io.report(1, "objections: can't save the map, so it's printed above: {e}")
+    }
+  }
+
+  exit_code
 }

@@ -1,38 +1,117 @@
-// These tests run the real main on a fake terminal. Time is simulated, so waiting takes no time.
-import sockets { FakeSignals }
-import system { FakeEnv, FakeLog, FakeStdin, FakeStdout }
-import unix { FakeTerminal }
+// These tests run the real main on a simulated machine.
+import extra/tui
+import server/scenarios {
+  HostProcess, becomes_true, main_host, read_file, run_command, start_command, write_file,
+}
+import ./debate { Debate }
+import ./samples { launch, written }
 
-with Env = FakeEnv.new(),
-  Log = FakeLog.new(),
-  Signals = FakeSignals.new(),
-  Stdin = FakeStdin { input: [], stays_open: true },
-  Stdout, Console = FakeStdout.new(),
-  Terminal = FakeTerminal.new()
-
-test "q quits, and the terminal is put back" {
-  // If the q were lost, the program would rightly keep running.
-  run_as_written()
-  Stdin.after(1s, "nShip\r")
-  Stdin.after(2s, "q")
-  expect main() == 0 and Terminal.mode is :normal
-  expect Stdout.out.contains("Ship")
+fn screen(process: HostProcess) -> Text {
+  var pane = tui.Pane.new(80, 24, 0)
+  _ = pane.push(process.terminal_output().bytes)
+  pane.frame(0).text()
 }
 
-test "Ctrl-C isn't a success" {
-  run_as_written()
-  Stdin.after(1s, "\x03")
-  expect main() == 130
+// Types the keys, and waits for the screen to show the text.
+fn press(process: HostProcess, keys: Str, expected: Str) {
+  process.type_text(keys)
+  expect becomes_true(2s, () => screen(process).contains(expected))
 }
 
-test "the terminal is put back after SIGTERM" {
-  run_as_written()  // If the signal were lost, the program would rightly keep running.
-  Signals.after(1s, :term)
-  _ = main()
-  expect Terminal.mode is :normal and Signals.exit_signal == :term
+fn start() -> HostProcess {
+  process = start_command("map.json", has_terminal: true)
+  press(process, "", "Map of Objections")
+  process
 }
 
-test "it says so if there's no terminal" {
-  Terminal.attached = false
-  expect main() == 1 and Log.lines.any(line => line.contains("can't use the terminal"))
+fn saved_outline() -> Text? {
+  written(Debate.from_json(try read_file("map.json"))) catch _ { panic("the file is damaged") }
+}
+
+test "a change is saved as it's made, and the map reopens after a kill" with scenarios {
+  scenarios.run(main, autostart: false, () => {
+    first = start()
+    press(first, "nShip\raWait\r", "✗ #1 Ship")
+    expect becomes_true(1s, () => saved_outline() == "Ship\n  Wait")
+    first.signal(:kill)
+
+    second = start()
+    press(second, "", "✗ #1 Ship")
+    second.type_text("q")
+    expect second.wait_for_exit(1s) == 0
+  })
+}
+
+test "the last change is saved at q or Ctrl-C" with scenarios {
+  (key, exit_code) = each(("q", 0), ("\x03", 130))
+  scenarios.run(main, autostart: false, () => {
+    process = start()
+    process.type_text("nShip\r{key}")
+    expect process.wait_for_exit(1s) == exit_code and saved_outline() == "Ship"
+  })
+}
+
+test "the last change is saved at SIGTERM" with scenarios {
+  scenarios.run(main, autostart: false, () => {
+    process = start()
+    press(process, "nShip\r", "#1 Ship")
+    process.signal(:term)
+    expect process.wait_for_exit(1s) == 143 and saved_outline() == "Ship"
+  })
+}
+
+test "of two copies that edit at once, one saves and the other prints its work" with scenarios {
+  scenarios.run(main, autostart: false, () => {
+    (ann, bob) = (start(), start())
+    ann.type_text("nAnn's\rq")
+    bob.type_text("nBob's\rq")
+    endings = [(ann, "Ann's"), (bob, "Bob's")].map(
+      ((process, text)) => (process.wait_for_exit(1s), process.stdout(), text)
+    )
+    expect endings.any(((code, _, text)) => code == 0 and saved_outline() == text)
+    expect endings.any(
+      ((code, output, text)) => code == 1 and output.contains("\"text\": \"{text}\"")
+    )
+  })
+}
+
+test "a full disk is reported until a save works" with scenarios {
+  scenarios.run(main, autostart: false, () => {
+    process = start()
+    main_host().edit_disk(disk => disk.free_bytes = 0)
+    press(process, "nShip\r", "Not saved")
+    main_host().edit_disk(disk => disk.free_bytes = 1_000_000)
+    expect becomes_true(1s, () => not screen(process).contains("Not saved"))
+    expect saved_outline() == "Ship"
+    process.signal(:kill)
+  })
+}
+
+test "a save that fails halfway isn't mistaken for someone else's change" with scenarios {
+  scenarios.run(main, autostart: false, () => {
+    process = start()
+    main_host().edit_disk(disk => disk.syncs_before_failure = 1)
+    press(process, "nShip\r", "Not saved")
+    main_host().edit_disk(disk => disk.syncs_before_failure = none)
+    process.type_text("aWait\rq")
+    expect process.wait_for_exit(1s) == 0 and saved_outline() == "Ship\n  Wait"
+  })
+}
+
+test "a damaged file is refused and left alone" with scenarios {
+  scenarios.run(main, autostart: false, () => {
+    damaged = launch().to_json().replace(`"under": 2`, `"under": 3`)
+    write_file("map.json", damaged)
+    outcome = run_command("map.json")
+    expect outcome.exit_code == 1 and read_file("map.json") == damaged
+    expect outcome.stderr.contains("claim #3 is under a claim that isn't listed before it")
+  })
+}
+
+test "it says so if there's no terminal" with scenarios {
+  scenarios.run(main, autostart: false, () => {
+    outcome = run_command("map.json")
+    expect outcome.exit_code == 1 and outcome.stderr.contains("can't use the terminal")
+    expect read_file("map.json") is none
+  })
 }

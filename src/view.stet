@@ -22,6 +22,10 @@ pub fn show(edit state: App) {
   header(state)
   outline_panel(edit state)
   ui.label(state.notice, style: Style { bold: true })
+  if state.save_error is some(reason) {
+    ui.text("Not saved: {reason}", style: Style { color: :red, bold: true })
+  }
+
   if state.held is none { keys.browse(edit state) } else { keys.choose_target(edit state) }
   ui.key_help()
   if state.mode is :typing(prompt) { prompt_dialog(edit state, prompt) }

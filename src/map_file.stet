@@ -1,0 +1,31 @@
+// The file that a map is kept in.
+import file_changes
+import io
+import ./debate { Debate }
+
+pub type MapFile {
+  // What the file held when we last read or wrote it, or none if it was missing.
+  known: Frozen<List<u8>?>,
+  // A save that failed may still have replaced the file, and that isn't someone else's change.
+  attempted: Frozen<List<u8>?>,
+}
+
+// A missing file is an empty map, and isn't created until there's a change to save.
+pub fn open(path: Path) -> (MapFile, Debate) {
+  known = Frozen.of(file_changes.snapshot(path).bytes)
+  opened = if known.value is some(bytes) { Debate.from_json(bytes) } else { Debate.new() }
+  (MapFile { known, attempted: known }, opened)
+}
+
+// Fails with `changed` if someone else has written to the file.
+pub fn MapFile.save(edit self, path: Path, source: Debate) {
+  found = file_changes.snapshot(path)
+  is_ours = found.bytes == @known.value or found.bytes == @attempted.value
+  if found.bytes is not none and not is_ours { fail io.error(path, :changed) }
+
+  contents = source.to_json().into_bytes()
+  @known = Frozen.of(found.bytes)
+  @attempted = Frozen.of(some(contents))
+  found.replace_if_unchanged(path, contents)
+  @known = @attempted
+}
