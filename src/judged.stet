@@ -25,6 +25,10 @@ pub fn Judged.count(self, verdict: Verdict) -> Size {
   @rulings.count(ruling => ruling.verdict == verdict)
 }
 
+pub fn Judged.attackers_that(self, verdict: Verdict, index: Size) -> List<Size> {
+  @graph.attackers[index].filter(attacker => @verdict(attacker) == verdict)
+}
+
 // Returns words such as "#3 falls".
 pub fn Judged.finding(self, index: Size) -> Text { "{@debate.label(index)} {@verdict(index).verb}" }
 

@@ -4,10 +4,13 @@ import extra/tui { Run, Style }
 import ./app { App, Prompt }
 import ./keys
 import ./outline { Row }
+import ./reasons
 import ./verdicts { Verdict }
 
 // Deeper claims show their depth as a number, so that their text stays on the screen.
 const max_indent_levels = 12
+
+const side_by_side_columns = 110
 
 const muted = Style { dim: true }
 
@@ -20,7 +23,18 @@ table verdict_style(verdict: Verdict) -> Style {
 // This runs several times for each key, so it changes the state only inside a handler.
 pub fn show(edit state: App) {
   header(state)
-  outline_panel(edit state)
+  ui.with_size((columns, _) => {
+    if columns >= side_by_side_columns {
+      ui.row(height: :fill, () => {
+        outline_panel(edit state)
+        reasons_panel(state, :percent(40), :fill)
+      })
+    } else {
+      outline_panel(edit state)
+      reasons_panel(state, :fill, :percent(35))
+    }
+  })
+
   ui.label(state.notice, style: Style { bold: true })
   if state.save_error is some(reason) {
     ui.text("Not saved: {reason}", style: Style { color: :red, bold: true })
@@ -89,7 +103,7 @@ fn claim_row(state: App, row: Row) {
 
   ui.row(() => {
     ui.label(indentation(row.depth), style: muted)
-    ui.label("{verdict.mark} {state.map.debate.label(row.index)} ", style: verdict_style(verdict))
+    badge(state, row.index)
     ui.styled_text(runs, width: :fill)
   })
 }
@@ -98,6 +112,32 @@ fn indentation(depth: Size) -> Text {
   if depth == 0 { return "" }
   hint = if depth > max_indent_levels { "depth {depth} " } else { "" }
   "{hint.pad_start(2 * min(depth, max_indent_levels) - 2)}↳ "
+}
+
+fn badge(state: App, index: Size) {
+  verdict = state.map.verdict(index)
+  ui.label("{verdict.mark} {state.map.debate.label(index)} ", style: verdict_style(verdict))
+}
+
+fn reasons_panel(state: App, width: ui.Length, height: ui.Length) {
+  selected = state.selected else return
+  map = state.map.value
+  chain = reasons.chain(map, selected)
+  ui.panel("Why {map.finding(selected)}", width: width, height: height, () => {
+    // The list is named after the claim, so that each claim's reasons start at the top.
+    ui.scroll_list("reasons {selected}", chain.size, at => ui.row(() => {
+      badge(state, chain[at])
+      var runs: List<Run> = [
+        Run { text: map.debate.claims[chain[at]].text },
+        Run { text: " — {reasons.explain(map, chain[at])}.", style: muted },
+      ]
+      if at == 0 and reasons.explain_circle(map, selected) is some(circle) {
+        runs.push(Run { text: " {circle}", style: verdict_style(:undecided) })
+      }
+
+      ui.styled_text(runs, width: :fill)
+    }))
+  })
 }
 
 fn prompt_dialog(edit state: App, prompt: Prompt) {

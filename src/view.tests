@@ -114,3 +114,18 @@ test "any keys leave the cursor on a claim, and can all be undone" (choices: Lis
   for _ in choices { driver.state.undo() }
   expect driver.state.map.debate == launch()
 }
+
+test "the reasons follow the cursor, on a narrow screen or a wide one" {
+  var driver = Driver.new(launch(), (each(80, 200), 24))
+  expect driver.screen.contains("Ship on Friday — falls because #4 attacks it and stands.")
+  driver.press("j")
+  expect driver.screen.contains("Why #2 falls")
+  expect driver.screen.contains("We fixed them — stands because nobody has challenged it.")
+}
+
+test "Tab goes to a long chain of reasons, to scroll it" {
+  var driver = Driver.new(parse("a" + "\n  b\n    c".repeat(20) + "\n  d\n    the end"))
+  expect not driver.screen.contains("the end")
+  driver.press("\t\x1b[F")
+  expect driver.screen.contains("the end — stands") and driver.state.selected == 0
+}
