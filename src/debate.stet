@@ -74,6 +74,14 @@ pub fn Debate.graph(self) -> Graph {
 pub fn Debate.add(edit self, take text: Wording, parent: Size?) -> Size {
   require if parent is some(target) { target < @size() }
 
+  claim if succeeds {
+    result == old @size()
+      and @size() == result + 1
+      and @claims[result].parent == parent
+      and @claims[result].links.is_empty()
+      and every other in 0..result { @claims[other] == (old @claims)[other] }
+  }
+
   number = @next_number
   if number == Int.max_value() { fail Refusal.out_of_numbers }
   @next_number = number + 1

@@ -50,3 +50,63 @@ pub fn Graph.add_attacks(edit self, attacker: Size, targets: [Size]) {
 
   for target in targets { @add_attack(attacker, target) }
 }
+
+// `extended` is `graph` with one more claim, which attacks just the target and isn't attacked.
+pub spec fn adds_rebuttal(graph: Graph, target: Int, extended: Graph) -> Bool {
+  size = graph.attackers.size
+  0 <= target < size
+    and extended.attackers.size == size + 1
+    and extended.attackers[size].size == 0
+    and every to in 0..size {
+      extended.attackers[to].has(size) == (to == target) and every from in 0..size {
+        extended.attackers[to].has(from) == graph.attackers[to].has(from)
+      }
+    }
+}
+
+pub fn Graph.with_rebuttal(self, target: Size) -> Graph {
+  require target < @size()
+
+  claim adds_rebuttal(self, target, result)
+
+  var extended = Graph {
+    attackers: @attackers + [List<Size>()],
+    targets: @targets + [List<Size>()],
+  }
+
+  extended.add_attack(@size(), target)
+  extended
+}
+
+// Every attacker of a claim in the region is in it too.
+pub spec fn is_closed(graph: Graph, region: [Bool]) -> Bool {
+  region.size == graph.attackers.size and every index in 0..region.size {
+    if region[index] {
+      every attacker in graph.attackers[index] { region[attacker] }
+    }
+  }
+}
+
+// Marks a claim, its attackers, their attackers and so on.
+pub fn Graph.upstream_of(self, start: Size) -> List<Bool> {
+  require start < @size()
+
+  claim is_closed(self, result) and result[start]
+
+  var region = List.filled(@size(), false), stack: List<Size> = [start]
+  while stack.pop() is some(next) {
+    invariant region.size == @size() and (region[start] or stack.has(start))
+    invariant every index in 0..region.size {
+      if region[index] {
+        every attacker in @attackers[index] { region[attacker] or stack.has(attacker) }
+      }
+    }
+
+    if not region[next] {
+      region[next] = true
+      stack.extend(@attackers[next])
+    }
+  }
+
+  region
+}

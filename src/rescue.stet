@@ -1,0 +1,85 @@
+// Finds where a single new rebuttal would make a claim stand.
+part proofs/rescue
+
+import ./graph { Graph, adds_rebuttal, is_closed }
+import ./judged { Judged }
+import ./verdicts { Ruling, has_verdict, is_correct, judge }
+
+// Returns each claim that a new, unchallenged claim could attack to make the goal stand.
+//
+// With cross-links, a rebuttal that helps along one path can hurt along another, so each candidate
+// is tried by judging the whole map again.
+pub fn targets(map: Judged, goal: Size) -> List<Size> {
+  require goal < map.rulings.size, map.verdict(goal) is not :stands
+
+  claim every target in 0..map.rulings.size {
+    predicts(map.graph, target, goal, result.has(target))
+  }
+
+  candidates(map, goal).filter(target => would_stand(map.graph, target, goal))
+}
+
+// However the map is judged after a rebuttal of the target, `stands` says whether the goal stands.
+pub spec fn predicts(attacks: Graph, target: Int, goal: Int, stands: Bool) -> Bool {
+  every extended: Graph {
+    every rulings: List<Ruling> {
+      if adds_rebuttal(attacks, target, extended) and is_correct(extended, rulings) {
+        has_verdict(rulings, goal, :stands) == stands
+      }
+    }
+  }
+}
+
+// The goal has an attacker that hasn't fallen, and only a change upstream of that can fell it.
+// Rebutting a claim that has already fallen changes nothing.
+fn candidates(map: Judged, goal: Size) -> List<Size> {
+  require goal < map.rulings.size, map.verdict(goal) is not :stands
+
+  claim every target in 0..map.rulings.size {
+    result.has(target) or predicts(map.graph, target, goal, false)
+  }
+
+  obstacle = map.graph.attackers[goal].first_where(attacker => map.verdict(attacker) is not :falls)
+    else panic("a claim stands if all its attackers have fallen")
+  region = map.graph.upstream_of(obstacle)
+
+  var found = List<Size>()
+  for target in 0..map.rulings.size {
+    invariant every done in 0..target { found.has(done) or predicts(map.graph, done, goal, false) }
+
+    if region[target] and map.verdict(target) is not :falls {
+      found.push(target)
+    } else {
+      proof skipped_target_is_no_help(map, region, target, obstacle, goal)
+    }
+  }
+
+  found
+}
+
+fn would_stand(attacks: Graph, target: Size, goal: Size) -> Bool {
+  claim predicts(attacks, target, goal, result)
+
+  extended = attacks.with_rebuttal(target)
+  rulings = judge(extended)
+  proof one_trial_is_enough(attacks, target, extended, rulings, goal)
+  rulings[goal].verdict is :stands
+}
+
+// Entering an objection rescues the goal exactly when it's aimed at one of the goal's `targets`.
+pub proof fn advice_is_exact(before: Judged, goal: Size, target: Size, after: Judged) {
+  size = before.debate.claims.size
+
+  require goal < size, target < size, before.verdict(goal) is not :stands
+  require after.debate.claims.size == size + 1
+  require every index in 0..size { after.debate.claims[index] == before.debate.claims[index] }
+  require after.debate.claims[size].parent == some(target),
+    after.debate.claims[size].links.is_empty()
+  require every each in before.debate.claims { not each.value.attacks(size) }
+
+  claim if targets(before, goal) returns found {
+    found.has(target) == (after.verdict(goal) is :stands)
+  }
+
+  prove adds_rebuttal(before.graph, target, after.graph)
+}
