@@ -2,6 +2,7 @@
 import ./debate { Debate, Direction }
 import ./judged { Judged }
 import ./outline { Outline }
+import ./rescue
 import ./verdicts
 import ./wording
 
@@ -14,6 +15,9 @@ pub type Prompt = proposal | objection | rewording
 pub data Held { index: Size, purpose: Purpose }
 pub type Purpose = move | link
 
+// A claim that doesn't stand, and the claims that one rebuttal could attack to rescue it.
+pub data Highlights { goal: Size, targets: List<Size> }
+
 type Version { debate: Frozen<Debate>, selected: Size? }
 
 pub type App {
@@ -24,6 +28,9 @@ pub type App {
   pub readonly selected: Size?,
   pub readonly mode: Mode = :browsing,
   pub readonly held: Held? = none,
+  pub readonly highlights: Highlights? = none,
+  // The claim to rescue, if the user has chosen one. Otherwise it's the proposal above the cursor.
+  pub readonly pinned_goal: debate.Number? = none,
   pub typed: Text = "",
   // What the last key did.
   pub notice: Text = "",
@@ -36,11 +43,14 @@ pub type App {
 
 pub fn App.new(take source: Debate) -> App {
   layout = Outline.new(source)
-  App {
+  var state = App {
     selected: layout.rows.first()?.index,
     map: Frozen.of(Judged.new(source)),
     outline: Frozen.of(layout),
   }
+
+  state.update_highlights()
+  state
 }
 
 pub fn App.select(edit self, index: Size) {
@@ -49,11 +59,58 @@ pub fn App.select(edit self, index: Size) {
   if @selected == some(index) { return }
   @selected = index
   @notice = if @held is some(held) { @preview(held, index) } else { "" }
+  @update_highlights()
 }
 
 pub fn App.move_cursor(edit self, rows: Int) {
   index = @selected else return
   if @outline.rows.get(@outline.position(index) + rows) is some(row) { @select(row.index) }
+}
+
+pub fn App.go_to_highlight(edit self) {
+  index = @selected else return
+  shown = @highlights else return
+  next = @outline.next_where(index, other => shown.targets.has(other)) else return
+
+  // In another thread, the highlights would switch to that thread's proposal.
+  if @outline.proposal(next) != shown.goal { @pinned_goal = @map.debate.claims[shown.goal].number }
+  @select(next)
+}
+
+pub fn App.pin_goal(edit self) {
+  index = @selected else return
+  if @map.verdict(index) is :stands {
+    @notice = "{@map.finding(index)}, so it needs no rescue."
+    return
+  }
+
+  @pinned_goal = @map.debate.claims[index].number
+  @update_highlights()
+}
+
+pub fn App.unpin_goal(edit self) {
+  @pinned_goal = none
+  @update_highlights()
+}
+
+// The search is the slowest thing here, so its result is kept for as long as the goal is the same.
+fn App.update_highlights(edit self) {
+  pinned = @unrescued_pin()
+  if pinned is none { @pinned_goal = none }
+
+  if (pinned else @selected.map(index => @outline.proposal(index))) is some(goal)
+      and @map.verdict(goal) is not :stands {
+    if @highlights?.goal == some(goal) { return }
+    @highlights = Highlights { goal, targets: rescue.targets(@map.value, goal) }
+  } else {
+    @highlights = none
+  }
+}
+
+// Returns the pinned goal, unless it has been rescued or deleted.
+fn App.unrescued_pin(self) -> Size? {
+  index = try @map.debate.find(try @pinned_goal)
+  if @map.verdict(index) is :stands { none } else { index }
 }
 
 pub fn App.close_dialog(edit self) { @mode = :browsing }
@@ -108,7 +165,7 @@ pub fn App.hold(edit self, purpose: Purpose) {
 // Lets go of the held claim with nothing changed, and puts the cursor back on it.
 pub fn App.release(edit self) {
   held = @held.take() else return
-  @selected = held.index
+  @select(held.index)
   @notice.clear()
 }
 
@@ -187,6 +244,8 @@ fn App.show(edit self, take source: Debate, selected: Size?, done: Str) {
   before = replace(edit @map, Frozen.of(Judged.new(source)))
   @selected = selected
   @is_unsaved = true
+  @highlights = none
+  @update_highlights()
   @notice = match describe_changes(before.value, @map.value) {
     some(changes) => "{done} Now {changes}."
     none => "{done} No verdict changed."

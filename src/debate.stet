@@ -32,6 +32,8 @@ pub fn Debate.new() -> Debate { Debate {} }
 
 pub fn Debate.size(self) -> Size { @claims.size }
 
+pub fn Debate.find(self, number: Int) -> Size? { @claims.find_where(each => each.number == number) }
+
 pub fn Debate.label(self, index: Size) -> Text { "#{@claims[index].number}" }
 
 pub fn Debate.labels(self, indexes: [Size]) -> Text {

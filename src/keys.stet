@@ -12,6 +12,9 @@ pub fn browse(edit state: App) {
   if ui.is_pressed(:char('p')) { state.make_proposal() }
   if ui.is_pressed(:char('K')) { state.reorder(:up) }
   if ui.is_pressed(:char('J')) { state.reorder(:down) }
+  if ui.is_pressed(:char('r'), help: "go to ★") { state.go_to_highlight() }
+  if ui.is_pressed(:char('g')) { state.pin_goal() }
+  if ui.is_pressed(:escape) { state.unpin_goal() }
   if ui.is_pressed(:char('u')) { state.undo() }
   if ui.is_pressed(:char('U')) { state.redo() }
   navigate(edit state)

@@ -31,6 +31,18 @@ pub fn Outline.new(source: Debate) -> Outline {
 // Returns the position in `rows` of the claim with this index.
 pub fn Outline.position(self, index: Size) -> Size { @positions[index] }
 
+pub fn Outline.proposal(self, index: Size) -> Size { @rows[@position(index)].proposal }
+
+// Returns the next claim below this one that's wanted, going on from the top after the last row.
+pub fn Outline.next_where(self, index: Size, is_wanted: fn(Size) -> Bool) -> Size? {
+  for offset in 1..=@rows.size {
+    next = @rows[(@position(index) + offset) % @rows.size].index
+    if is_wanted(next) { return next }
+  }
+
+  none
+}
+
 // Returns the rows of a claim and of all that's nested under it.
 pub fn Outline.thread(self, index: Size) -> [Row] {
   start = @position(index)

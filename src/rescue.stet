@@ -19,6 +19,16 @@ pub fn targets(map: Judged, goal: Size) -> List<Size> {
   candidates(map, goal).filter(target => would_stand(map.graph, target, goal))
 }
 
+// Puts a goal's `targets` into a sentence.
+pub fn advice(map: Judged, goal: Size, found: [Size]) -> Text {
+  name = map.debate.label(goal)
+  match found.size {
+    0 => "No single rebuttal would rescue {name}."
+    1 => "To rescue {name}, rebut {map.debate.labels(found)}."
+    else => "To rescue {name}, rebut any one of {map.debate.labels(found)}."
+  }
+}
+
 // However the map is judged after a rebuttal of the target, `stands` says whether the goal stands.
 pub spec fn predicts(attacks: Graph, target: Int, goal: Int, stands: Bool) -> Bool {
   every extended: Graph {

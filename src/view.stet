@@ -5,6 +5,7 @@ import ./app { App, Prompt }
 import ./keys
 import ./outline { Row }
 import ./reasons
+import ./rescue
 import ./verdicts { Verdict }
 
 // Deeper claims show their depth as a number, so that their text stays on the screen.
@@ -13,6 +14,7 @@ const max_indent_levels = 12
 const side_by_side_columns = 110
 
 const muted = Style { dim: true }
+const highlight = Style { color: :magenta, bold: true }
 
 table verdict_style(verdict: Verdict) -> Style {
   :stands    => Style { color: :green }
@@ -35,6 +37,7 @@ pub fn show(edit state: App) {
     }
   })
 
+  advice_line(state)
   ui.label(state.notice, style: Style { bold: true })
   if state.save_error is some(reason) {
     ui.text("Not saved: {reason}", style: Style { color: :red, bold: true })
@@ -97,6 +100,13 @@ fn claim_row(state: App, row: Row) {
     })
   }
 
+  if state.highlights is some(found) and found.targets.has(row.index) {
+    runs.push(Run {
+      text: " ★ rebut to rescue {state.map.debate.label(found.goal)}",
+      style: highlight,
+    })
+  }
+
   if state.held?.index == some(row.index) {
     runs.push(Run { text: " ◀ held", style: Style { color: :cyan, bold: true } })
   }
@@ -138,6 +148,13 @@ fn reasons_panel(state: App, width: ui.Length, height: ui.Length) {
       ui.styled_text(runs, width: :fill)
     }))
   })
+}
+
+// This takes a row even when it's empty, so that the panels don't jump.
+fn advice_line(state: App) {
+  found = state.highlights else return ui.label("")
+  pin = if state.pinned_goal is none { "" } else { " (Pinned until Esc.)" }
+  ui.label("★ {rescue.advice(state.map.value, found.goal, found.targets)}{pin}", style: highlight)
 }
 
 fn prompt_dialog(edit state: App, prompt: Prompt) {

@@ -129,3 +129,35 @@ test "Tab goes to a long chain of reasons, to scroll it" {
   driver.press("\t\x1b[F")
   expect driver.screen.contains("the end — stands") and driver.state.selected == 0
 }
+
+test "following the highlight rescues the proposal" {
+  var driver = Driver.new(launch())
+  expect driver.screen.contains("#4 Nobody is on call ★ rebut to rescue #1")
+  expect driver.screen.count("★ rebut") == 1
+  driver.press("raAnn volunteered\r")
+  expect driver.screen.contains("✓ #1 Ship") and not driver.screen.contains("rescue")
+  driver.press("u")
+  expect driver.screen.contains("To rescue #1, rebut #4.")
+}
+
+test "the highlights are worked out again after a change" {
+  var driver = Driver.new(launch())
+  driver.press("aIt's a holiday\r")
+  expect driver.screen.contains("No single rebuttal would rescue #1.")
+}
+
+test "the highlights follow the cursor's thread, except on the way to one of them" {
+  var driver = Driver.new(parse("a >2\nb >1"))
+  driver.press("r")
+  expect driver.state.selected == 1 and driver.screen.contains("To rescue #1, rebut #2. (Pinned")
+  driver.press("\x1b")
+  expect driver.screen.contains("To rescue #2, rebut #1.")
+}
+
+test "any fallen claim can be pinned as the goal, until it's deleted" {
+  var driver = Driver.new(parse("a\n  b\n  c\n    d"))
+  driver.press("jjgkd")
+  expect driver.screen.contains("To rescue #3, rebut #4.")
+  driver.press("jd")
+  expect driver.state.pinned_goal is none and driver.state.highlights is none
+}
