@@ -1,4 +1,5 @@
 // The state of the interface, and what the user can do to it. It knows nothing of keys or files.
+import unicode
 import ./debate { Debate, Direction }
 import ./judged { Judged }
 import ./outline { Outline }
@@ -6,10 +7,10 @@ import ./rescue
 import ./verdicts
 import ./wording
 
-pub type Mode = browsing | typing(Prompt)
+pub type Mode = browsing | typing(Prompt) | help
 
 // What the text that's being typed is for.
-pub type Prompt = proposal | objection | rewording
+pub type Prompt = proposal | objection | rewording | search
 
 // A claim that's waiting for the user to choose its target with the cursor.
 pub data Held { index: Size, purpose: Purpose }
@@ -37,6 +38,8 @@ pub type App {
   pub readonly is_unsaved: Bool = false,
   // Why the last save failed. Unlike a notice, it stays until a save works.
   pub save_error: Text? = none,
+  // A request to main, which has the files.
+  pub wants_export: Bool = false,
   past: List<Version> = [],
   future: List<Version> = [],
 }
@@ -113,6 +116,8 @@ fn App.unrescued_pin(self) -> Size? {
   if @map.verdict(index) is :stands { none } else { index }
 }
 
+pub fn App.open_help(edit self) { @mode = :help }
+
 pub fn App.close_dialog(edit self) { @mode = :browsing }
 
 pub fn App.start_typing(edit self, prompt: Prompt) {
@@ -136,7 +141,25 @@ pub fn App.finish_typing(edit self) {
     :proposal => @change("Added.", (edit draft) => draft.add(text, none))
     :objection => @change("Added.", (edit draft) => draft.add(text, selected))
     :rewording => @change_selected("Reworded.", (edit draft, index) => draft.reword(index, text))
+    :search => @search(text)
   }
+}
+
+// Goes to the claim with this number, or else to the next one that has these words.
+fn App.search(edit self, query: Str) {
+  index = @selected else return
+  words = unicode.lower(query)
+  by_number = if query.trim_prefix("#").to_int() is some(number) {
+    @map.debate.find(number)
+  } else {
+    none
+  }
+
+  found = by_number else @outline.next_where(
+    index,
+    other => unicode.lower(@map.debate.claims[other].text).contains(words),
+  )
+  if found is some(next) { @select(next) } else { @notice = "No claim matches “{query}”." }
 }
 
 pub fn App.reorder(edit self, direction: Direction) {

@@ -2,6 +2,25 @@
 import extra/term_ui as ui
 import ./app { App }
 
+pub const guide: List<(Text, Text)> = [
+  ("↑ ↓ k j", "Move the cursor"),
+  ("/", "Find a claim by its words or its number"),
+  ("Tab", "Switch between the claims and the reasons"),
+  ("n", "Enter a new proposal"),
+  ("a", "Attack this claim with an objection or a reply"),
+  ("e", "Reword this claim"),
+  ("d", "Delete this claim and all that's under it"),
+  ("m", "Move this claim under another"),
+  ("p", "Make this claim a proposal"),
+  ("l", "Cross-link this claim to another, or unlink it"),
+  ("K J", "Move this claim up or down among its siblings"),
+  ("r", "Go to the next ★, where one rebuttal would rescue"),
+  ("g", "Show the ★s that rescue this claim, until Esc"),
+  ("u U", "Undo or redo"),
+  ("x", "Export the summary"),
+  ("q", "Quit. Changes are saved as you make them"),
+]
+
 pub fn browse(edit state: App) {
   if ui.is_pressed(:char('n'), help: "new") { state.start_typing(:proposal) }
   if ui.is_pressed(:char('a'), help: "attack") { state.start_typing(:objection) }
@@ -15,6 +34,7 @@ pub fn browse(edit state: App) {
   if ui.is_pressed(:char('r'), help: "go to ★") { state.go_to_highlight() }
   if ui.is_pressed(:char('g')) { state.pin_goal() }
   if ui.is_pressed(:escape) { state.unpin_goal() }
+  if ui.is_pressed(:char('x'), help: "export") { state.wants_export = true }
   if ui.is_pressed(:char('u')) { state.undo() }
   if ui.is_pressed(:char('U')) { state.redo() }
   navigate(edit state)
@@ -29,5 +49,7 @@ pub fn choose_target(edit state: App) {
 fn navigate(edit state: App) {
   if ui.is_pressed(:char('k')) { state.move_cursor(-1) }
   if ui.is_pressed(:char('j')) { state.move_cursor(1) }
+  if ui.is_pressed(:char('/')) { state.start_typing(:search) }
+  if ui.is_pressed(:char('?'), help: "help") { state.open_help() }
   if ui.is_pressed(:char('q'), help: "quit") { ui.quit() }
 }

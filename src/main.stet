@@ -1,4 +1,4 @@
-// objections FILE
+// objections FILE [--summary]
 //
 // An argument map that works out which claims stand, fall or remain undecided.
 import cli
@@ -7,11 +7,16 @@ import screen_io { ScreenIo }
 import terminal
 import extra/term_ui as ui
 import ./app { App }
+import ./judged { Judged }
 import ./map_file { MapFile }
+import ./summary
 import ./view
 
 // Maps a debate, and works out which claims stand. The map is saved in FILE as it changes.
-data Options { file: cli.File }
+data Options {
+  file: cli.File,
+  summary: Bool,  // print the summary, and don't open the screen
+}
 
 Options is cli.Cli { file as "FILE" }
 
@@ -31,14 +36,30 @@ fn autosave(path: Path, edit state: State) {
   state.app.mark_saved()
 }
 
+// The summary of plans/launch.json is launch.summary.md, in the working folder.
+fn summary_name(map_name: Str) -> Text {
+  (_, after_slash) = map_name.cut_last('/')
+  "{(after_slash else map_name).trim_suffix(".json")}.summary.md"
+}
+
+// Returns what to tell the user.
+fn export(name: Str, map: Judged) -> Text {
+  io.save("./{name}", summary.markdown(map)) catch e { return "Can't export: {e}" }
+  "Exported to {name}."
+}
+
 // Takes over the terminal, runs the view until it ends, and then puts the terminal back.
-fn run_on_screen(path: Path, edit state: State) -> ui.Ending {
+fn run_on_screen(path: Path, export_name: Str, edit state: State) -> ui.Ending {
   (ending, received) = terminal.full_screen(time_to_stop, screen => with ScreenIo = screen.io() {
     ui.run(
       edit state,
       ui.Options { uses_alt: false },
       (edit draft, edit provider) => with ui.View = edit provider {
         view.show(edit draft.app)
+        if replace(edit draft.app.wants_export, false) {
+          draft.app.notice = export(export_name, draft.app.map.value)
+        }
+
         if draft.app.is_unsaved and ui.every("save", save_interval) { autosave(path, edit draft) }
       },
     )
@@ -56,8 +77,20 @@ fn main() -> u8 {
     return io.report(1, "objections: can't open the map: {e}")
   }
 
+  if options.summary {
+    if file.is_missing() {
+      return io.report(1, "objections: {io.error(path, :missing)}")
+    }
+
+    io.write_stdout(summary.markdown(Judged.new(opened))) catch e {
+      return io.report(1, "objections: can't print the summary: {e}")
+    }
+
+    return 0
+  }
+
   var state = State { app: App.new(opened), file }
-  exit_code: u8 = match run_on_screen(path, edit state) {
+  exit_code: u8 = match run_on_screen(path, summary_name(options.file.text()), edit state) {
     :quit => 0
     :interrupted => 130  // as a shell reports Ctrl-C
   } catch e {

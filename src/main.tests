@@ -115,3 +115,28 @@ test "it says so if there's no terminal" with scenarios {
     expect read_file("map.json") is none
   })
 }
+
+test "x exports the summary that --summary prints, or says why it can't" with scenarios {
+  scenarios.run(main, autostart: false, () => {
+    write_file("map.json", launch().to_json())
+    printed = run_command("map.json --summary")
+    expect printed.exit_code == 0 and printed.stdout.contains("To rescue #1, rebut #4.")
+
+    process = start()
+    press(process, "x", "Exported to map.summary.md.")
+    main_host().edit_disk(disk => disk.free_bytes = 0)
+    press(process, "x", "Can't export")
+    expect read_file("map.summary.md") == printed.stdout
+    process.signal(:kill)
+  })
+}
+
+test "a missing map has no summary" with scenarios {
+  scenarios.run(main, autostart: false, () => {
+    outcome = run_command("typo.json --summary")
+    expect outcome.exit_code == 1 and outcome.stderr.contains("no such file")
+  })
+}
+
+expect summary_name("plans/launch.json") == "launch.summary.md"
+expect summary_name("a.summary.md") == "a.summary.md.summary.md"

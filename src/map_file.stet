@@ -17,6 +17,8 @@ pub fn open(path: Path) -> (MapFile, Debate) {
   (MapFile { known, attempted: known }, opened)
 }
 
+pub fn MapFile.is_missing(self) -> Bool { @known.value is none }
+
 // Fails with `changed` if someone else has written to the file.
 pub fn MapFile.save(edit self, path: Path, source: Debate) {
   found = file_changes.snapshot(path)

@@ -45,7 +45,11 @@ pub fn show(edit state: App) {
 
   if state.held is none { keys.browse(edit state) } else { keys.choose_target(edit state) }
   ui.key_help()
-  if state.mode is :typing(prompt) { prompt_dialog(edit state, prompt) }
+  match state.mode {
+    :browsing => {}
+    :typing(prompt) => prompt_dialog(edit state, prompt)
+    :help => help_dialog(edit state)
+  }
 }
 
 // The totals also serve as the legend.
@@ -163,6 +167,7 @@ fn prompt_dialog(edit state: App, prompt: Prompt) {
     :proposal => "New proposal"
     :objection => "Objection to {subject}"
     :rewording => "Reword {subject}"
+    :search => "Find words, or a number"
   }
 
   ui.dialog("prompt", title, width: :percent(80), () => {
@@ -173,5 +178,24 @@ fn prompt_dialog(edit state: App, prompt: Prompt) {
     if ui.text_input("text", edit state.typed, max_rows: 5) { state.finish_typing() }
     if ui.is_pressed(:escape) { state.close_dialog() }
     ui.label("Enter confirms, Esc cancels", style: muted, align: :right)
+  })
+}
+
+fn help_dialog(edit state: App) {
+  ui.dialog("help", "Help (Esc closes)", width: :at_most(66), () => {
+    ui.text(
+      "A claim stands (✓) when all its attackers have fallen, and falls (✗) when a standing claim attacks it. Otherwise it's undecided (?)."
+    )
+    ui.separator()
+    for (key, meaning) in keys.guide {
+      ui.row(() => {
+        ui.label(key, style: Style { bold: true }, width: :fixed(9))
+        ui.text(meaning, width: :fill)
+      })
+    }
+
+    if ui.is_pressed(:escape) or ui.is_pressed(:char('?')) or ui.is_pressed(:char('q')) {
+      state.close_dialog()
+    }
   })
 }

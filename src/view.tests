@@ -161,3 +161,21 @@ test "any fallen claim can be pinned as the goal, until it's deleted" {
   driver.press("jd")
   expect driver.state.pinned_goal is none and driver.state.highlights is none
 }
+
+test "a claim is found by its words or its number, even while choosing a target" {
+  var driver = Driver.new(launch())
+  driver.press("/FIXED\r")
+  expect driver.state.selected == 2
+  driver.press("l/#4\r\r")
+  expect driver.screen.contains("We fixed them → #4")
+  driver.press("/99\r")
+  expect driver.screen.contains("No claim matches “99”.") and driver.state.selected == 2
+}
+
+test "the help fits a standard screen, and keys don't reach the map behind it" {
+  var driver = Driver.new(launch())
+  driver.press("?d")
+  for (_, meaning) in keys.guide { expect driver.screen.contains(meaning) }
+  driver.press("\x1b")
+  expect driver.state.mode is :browsing and driver.state.map.debate == launch()
+}
