@@ -51,18 +51,14 @@ fn export(name: Str, map: Judged) -> Text {
 // Takes over the terminal, runs the view until it ends, and then puts the terminal back.
 fn run_on_screen(path: Path, export_name: Str, edit state: State) -> ui.Ending {
   (ending, received) = terminal.full_screen(time_to_stop, screen => with ScreenIo = screen.io() {
-    ui.run(
-      edit state,
-      ui.Options { uses_alt: false },
-      (edit draft, edit provider) => with ui.View = edit provider {
-        view.show(edit draft.app)
-        if replace(edit draft.app.wants_export, false) {
-          draft.app.notice = export(export_name, draft.app.map.value)
-        }
+    ui.run(edit state, (edit draft, edit provider) => with ui.View = edit provider {
+      view.show(edit draft.app)
+      if replace(edit draft.app.wants_export, false) {
+        draft.app.notice = export(export_name, draft.app.map.value)
+      }
 
-        if draft.app.is_unsaved and ui.every("save", save_interval) { autosave(path, edit draft) }
-      },
-    )
+      if draft.app.is_unsaved and ui.every("save", save_interval) { autosave(path, edit draft) }
+    })
   })
 
   // If a signal stopped the program, it exits by that signal once main has returned.

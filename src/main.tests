@@ -3,6 +3,9 @@ import extra/tui
 import server/scenarios {
   HostProcess, becomes_true, main_host, read_file, run_command, start_command, write_file,
 }
+import sockets { FakeSignals }
+import system { FakeDisk, FakeEnv, FakeLog, FakeStdin, FakeStdout }
+import unix { FakeTerminal }
 import ./debate { Debate }
 import ./samples { launch, written }
 
@@ -140,3 +143,39 @@ test "a missing map has no summary" with scenarios {
 
 expect summary_name("plans/launch.json") == "launch.summary.md"
 expect summary_name("a.summary.md") == "a.summary.md.summary.md"
+
+test "Alt-D edits the prompt, and isn't read as Esc and a deletion" with scenarios {
+  scenarios.run(main, autostart: false, () => {
+    process = start()
+    process.type_text("nShip\raWait now\x1bb\x1bd\rq")
+    expect process.wait_for_exit(1s) == 0 and saved_outline() == "Ship\n  Wait"
+  })
+}
+
+test "a crash or a failing disk leaves the old map or the new one" with scenarios {
+  scenarios.run(main, autostart: false, () => {
+    write_file("map.json", samples.parse("Ship").to_json())
+    exit_code = simulate(() => {
+      process = start_command("map.json", has_terminal: true)
+      _ = becomes_true(2s, () => screen(process).contains("#1 Ship"))
+      process.type_text("aWait\rq")
+      process.wait_for_exit(1m)
+    })
+
+    expect saved_outline() == "Ship\n  Wait" or (exit_code != 0 and saved_outline() == "Ship")
+  })
+}
+
+test "the terminal is put back after q or SIGTERM"
+    with Env = FakeEnv { vars: Map(), arguments: ["map.json"] },
+      Fs, Disk, FileInfo, FileControl = FakeDisk.new(),
+      Log = FakeLog.new(),
+      Signals = FakeSignals.new(),
+      Stdin = FakeStdin { input: [], stays_open: true },
+      Stdout, Console = FakeStdout.new(),
+      Terminal = FakeTerminal.new() {
+  run_as_written()  // If the key or the signal were lost, the program would rightly keep running.
+  if each(true, false) { Stdin.after(1s, "q") } else { Signals.after(1s, :term) }
+  _ = main()
+  expect Stdout.out.contains("Objections") and Terminal.mode is :normal
+}
