@@ -1,0 +1,38 @@
+#!/usr/bin/env python3
+"""Runs the built program on maps that are far larger than a team would type in."""
+import json
+import os
+import random
+import subprocess
+import sys
+import time
+
+SIZE = int(sys.argv[1]) if len(sys.argv) > 1 else 2000  # It has to be even.
+
+
+def summarize(name, parent_of, links_of=lambda number: []):
+    claims = [
+        {"number": n, "text": f"Point {n}", "under": parent_of(n) if n > 1 else None, "links": links_of(n)}
+        for n in range(1, SIZE + 1)
+    ]
+    with open(f"{name}.json", "w") as file:
+        json.dump({"next_number": SIZE + 1, "claims": claims}, file)
+
+    start = time.monotonic()
+    page = subprocess.check_output([os.environ["PROGRAM"], f"{name}.json", "--summary"], encoding="utf-8")
+    print(f"{name}: {time.monotonic() - start:.2f} s")
+    assert page.split("## Every claim")[1].count("\n- ") == SIZE
+    return page
+
+
+page = summarize("chain", lambda n: n - 1)
+assert "rebut any one of " + ", ".join(f"#{n}" for n in range(2, SIZE + 1, 2)) + "." in page
+
+page = summarize("star", lambda n: 1)
+assert f"{SIZE - 1} standing, 1 fallen" in page and "No single rebuttal" in page
+
+page = summarize("circle", lambda n: n - 1, lambda n: [SIZE] if n == 1 else [])
+assert f"{SIZE} undecided" in page and f"circle #{SIZE} → #{SIZE - 1} →" in page
+
+random.seed(1)
+summarize("tangle", lambda n: random.randrange(1, n), lambda n: [random.randint(1, SIZE)] if n % 5 == 0 else [])
