@@ -13,3 +13,15 @@
 5. The reasons given for a verdict are true, and lead back to unchallenged claims, or to a circle if it's undecided.
 6. Moving claims around never loses one, or shows one twice.
 7. My work isn't lost: the map reopens as I left it, and a file that's damaged or that someone else changed is never overwritten.
+
+## Other rules
+- Stars are shown for the proposal whose thread the cursor is in, whether it has fallen or is undecided. Following one into another thread pins that proposal. A pin ends when its claim is rescued or deleted.
+- If several standing claims attack one, its chain follows the one that was settled first, and names the others.
+- A claim keeps its number, and a deleted claim's number isn't used again.
+- A claim is one line that isn't blank. Line breaks and control characters become spaces.
+- A claim can't be nested under itself or its replies. It can be cross-linked to any claim, even itself or its parent.
+- A moved claim goes last among its new siblings, and keeps its replies and links. Deleting a claim removes the links to it.
+- Undo reaches back to when the program was started.
+- A map's file is created at its first change. A file with an unknown field is refused, since a save would drop that field.
+- A save that fails is reported on the screen, and tried again. If it still fails at exit, as when someone else has changed the file, the map is printed and the exit code is 1.
+- An export replaces any earlier summary of the same name.
