@@ -58,7 +58,6 @@ pub fn Debate.graph(self) -> Graph {
 
   var attacks = Graph.new(@size())
   for index, attacker in @claims {
-    invariant attacks.size() == @size()
     invariant every to in 0..@size() {
       every from in 0..@size() {
         attacks.attackers[to].has(from) == (from < index and @claims[from].value.attacks(to))

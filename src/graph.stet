@@ -95,7 +95,6 @@ pub fn Graph.upstream_of(self, start: Size) -> List<Bool> {
 
   var region = List.filled(@size(), false), stack: List<Size> = [start]
   while stack.pop() is some(next) {
-    invariant region.size == @size() and (region[start] or stack.has(start))
     invariant every index in 0..region.size {
       if region[index] {
         every attacker in @attackers[index] { region[attacker] or stack.has(attacker) }

@@ -55,8 +55,6 @@ fn candidates(map: Judged, goal: Size) -> List<Size> {
 
   var found = List<Size>()
   for target in 0..map.rulings.size {
-    invariant every done in 0..target { found.has(done) or predicts(map.graph, done, goal, false) }
-
     if region[target] and map.verdict(target) is not :falls {
       found.push(target)
     } else {

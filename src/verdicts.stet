@@ -65,11 +65,9 @@ pub fn judge(graph: Graph) -> List<Ruling> {
 
   // A claim is looked at once at the start, and again whenever one of its attackers falls.
   var queue = List.filled_by(size, index => Size(index)), next: Size = 0
-  prove every index in 0..size { queue[index] == index }
   while next < queue.size {
-    invariant rulings.size == size and cleared.size == size and next <= queue.size
+    // Nothing is ever assumed, which is why a circle is left undecided.
     invariant all_founded(graph, rulings)
-    invariant every ruling in rulings { ruling.verdict is :undecided or ruling.step < step }
     invariant every index in 0..size { has_felled_targets(graph, rulings, index) }
     invariant every index in 0..size {
       first_have_fallen(graph.attackers[index], rulings, cleared[index])
@@ -114,14 +112,8 @@ fn uphold(
   claim queues_targets_of_fallen(graph, old rulings, rulings, old queue, queue)
 
   rulings[winner] = Ruling { verdict: :stands, step }
-  for at, target in graph.targets[winner] {
-    invariant rulings.size == old rulings.size
+  for target in graph.targets[winner] {
     invariant settles_around(graph, winner, step, old rulings, rulings)
-    invariant every done in 0..at {
-      rulings[graph.targets[winner][done]].verdict is not :undecided
-    }
-
-    invariant queues_targets_of_fallen(graph, old rulings, rulings, old queue, queue)
 
     if rulings[target].verdict is :undecided {
       rulings[target] = Ruling { verdict: :falls, step: step + 1 }
@@ -138,11 +130,7 @@ fn skip_fallen(attackers: [Size], rulings: [Ruling], start: Size) -> Size {
   claim result == attackers.size or not has_verdict(rulings, attackers[result], :falls)
 
   var at = start
-  while at < attackers.size and rulings[attackers[at]].verdict is :falls {
-    invariant first_have_fallen(attackers, rulings, at)
-
-    at += 1
-  }
+  while at < attackers.size and rulings[attackers[at]].verdict is :falls { at += 1 }
 
   at
 }

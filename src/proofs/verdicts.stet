@@ -66,6 +66,8 @@ pub proof fn verdicts_are_unique(graph: Graph, rulings: [Ruling], other: Graph, 
 
   claim every index in 0..rulings.size { rulings[index].verdict == others[index].verdict } by {
     settled_verdict_is_forced(graph, rulings, other, others, index)
+
+    // The same holds the other way round, so they also leave the same claims undecided.
     settled_verdict_is_forced(other, others, graph, rulings, index)
   }
 }
