@@ -12,6 +12,7 @@ import ./verdicts { Ruling, has_verdict, is_correct, judge }
 pub fn targets(map: Judged, goal: Size) -> List<Size> {
   require goal < map.rulings.size, map.verdict(goal) is not :stands
 
+  claim every target in result { target < map.rulings.size }
   claim every target in 0..map.rulings.size {
     predicts(map.graph, target, goal, result.has(target))
   }
