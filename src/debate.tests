@@ -112,6 +112,15 @@ test "a saved debate reads back the same" (steps: List<Step>, text: Text) {
   expect Outline.new(reopened).rows == Outline.new(sample).rows
 }
 
+test "a map whose claims were all deleted still frees no number when it's reopened" {
+  var sample = launch()
+  sample.remove(0)
+  var reopened = Debate.from_json(sample.to_json())
+  expect reopened.size() == 0
+  index = reopened.add("a", none)
+  expect reopened.label(index) == "#5"
+}
+
 // Reads a file that has claim #1 and then this one.
 fn read_with(entry: Str) -> Debate {
   Debate.from_json(`{"next_number": 9, "claims": [{"number": 1, "text": "a"}, ` + entry + "]}")

@@ -34,6 +34,11 @@ test "an undecided claim is traced to its circle" {
   expect explain_circle(map, 5) is none
 }
 
+test "several undecided attackers are named as undecided, and a fallen one is left out" {
+  expect told("a\n  b >2\n  c >3\n  d\n    e", 0)[0]
+    == "#1 is undecided because no attacker stands, but #2, #3 are undecided"
+}
+
 test "every chain is complete, and reaches an unchallenged claim or a circle" (steps: List<Step>) {
   map = Judged.new(after_steps(steps))
   for index in 0..map.debate.size() {

@@ -31,6 +31,17 @@ test "an undecided proposal's circle is named" {
   expect page.contains("Nothing outside settles the circle #2 → #1 → #2.")
 }
 
+test "undecided claims are listed after every settled one" {
+  expect markdown(Judged.new(parse("a >1\nb\n  c"))).ends_with("""
+    Undecided claims come last.
+
+    - ✓ #3 “c” stands because nobody has challenged it.
+    - ✗ #2 “b” falls because #3 attacks it and stands.
+    - ? #1 “a” is undecided because no attacker stands, but #1 is undecided.
+
+    """)
+}
+
 test "a claim can't add markup" {
   expect markdown(Judged.new(parse("*a* [b](c) <!--"))).contains(`\*a\* \[b\](c) \<!--`)
 }

@@ -162,6 +162,19 @@ test "any fallen claim can be pinned as the goal, until it's deleted" {
   expect driver.state.pinned_goal is none and driver.state.highlights is none
 }
 
+test "a pin ends when its claim is rescued, and the stars go back to the proposal" {
+  var driver = Driver.new(parse("a\n  b\n    c"))
+  driver.press("jg")
+  expect driver.screen.contains("To rescue #2, rebut #3. (Pinned")
+  driver.press("raNo\r")
+  expect driver.screen.contains("To rescue #1, rebut any one of #2, #4.")
+  expect not driver.screen.contains("Pinned")
+
+  // The claim falls again, but it's no longer the goal.
+  driver.press("u")
+  expect driver.screen.contains("✗ #2 b") and not driver.screen.contains("rescue")
+}
+
 test "a claim is found by its words or its number, even while choosing a target" {
   var driver = Driver.new(launch())
   driver.press("/FIXED\r")
