@@ -1,4 +1,5 @@
 import ./judged { Judged }
+import ./plain_map { PlainMap }
 import ./samples { Step, after_steps, launch, parse, written }
 import ./verdicts { Verdict }
 
@@ -78,6 +79,47 @@ test "whatever is done, each claim is shown once, right under its parent" (steps
     above = rows[..at].last_where(other => other.depth < row.depth)
     expect above?.index == sample.claims[row.index].parent
   }
+}
+
+test "each change does what it does to a plain list of claims" (steps: List<Step>, next: Step) {
+  var sample = after_steps(steps)
+  var plain = PlainMap.of(sample)
+  numbers = sample.claims.map(each => Size(each.number))
+  size = sample.size()
+  match next {
+    :propose => {
+      _ = sample.add("new", none)
+      _ = plain.add("new", none)
+    }
+    :object(target) | :exchange(target) => {
+      _ = sample.add("new", target % size)
+      _ = plain.add("new", numbers[target % size])
+    }
+    :link(attacker, target) => {
+      sample.toggle_link(attacker % size, target % size)
+      plain.toggle_link(numbers[attacker % size], numbers[target % size])
+    }
+    :move(moved, choice) => {
+      parent = choice.map(target => Size(target % size))
+      if plain.move(numbers[moved % size], parent.map(target => numbers[target])) {
+        expect sample.move(moved % size, parent) succeeds
+      } else {
+        expect sample.move(moved % size, parent) fails :under_itself
+      }
+    }
+    :reorder(moved, direction) => {
+      sample.reorder(moved % size, direction)
+      plain.reorder(numbers[moved % size], direction)
+    }
+    :remove(removed) => {
+      sample.remove(removed % size)
+      plain.remove(numbers[removed % size])
+    }
+  }
+
+  expect PlainMap.of(sample) == plain
+  expect Outline.new(sample).rows.map(row => Size(sample.claims[row.index].number))
+    == plain.outline()
 }
 
 // Returns the numbers at the two ends of each attack.

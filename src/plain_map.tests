@@ -1,0 +1,106 @@
+// A slow, plain debate, written from SPEC.md and NOTES.md. It knows claims only by their numbers,
+// and shares no code with the program.
+import ./debate { Debate, Direction }
+import ./model { slow_verdicts }
+import ./verdicts { Verdict }
+
+pub data Point { number: Size, text: Text, under: Size? = none, links: List<Size> = [] }
+
+// Siblings are shown in the order of `points`.
+pub data PlainMap { points: List<Point>, next_number: Size }
+
+pub fn PlainMap.of(source: Debate) -> PlainMap {
+  numbers = source.claims.map(each => Size(each.number))
+  points = source.order.map(index => Point {
+    number: numbers[index],
+    text: source.claims[index].text,
+    under: source.claims[index].parent.map(parent => numbers[parent]),
+    links: source.claims[index].links.map(link => numbers[link]),
+  })
+
+  PlainMap { points, next_number: source.next_number }
+}
+
+pub fn PlainMap.has(self, number: Size) -> Bool { @points.any(point => point.number == number) }
+
+fn PlainMap.place(self, number: Size) -> Size {
+  @points.find_where(point => point.number == number) else panic("there's no #{number}")
+}
+
+pub fn PlainMap.point(self, number: Size) -> Point { @points[@place(number)] }
+
+// Returns the claim, its parent and so on, up to its proposal.
+pub fn PlainMap.path(self, number: Size) -> List<Size> {
+  parent = @point(number).under else return [number]
+  [number] + @path(parent)
+}
+
+// Returns all that's under a claim, or the whole map, from the top of the screen down.
+pub fn PlainMap.outline(self, under: Size? = none) -> List<Size> {
+  var numbers = List<Size>()
+  for point in @points {
+    if point.under == under { numbers += [point.number] + @outline(point.number) }
+  }
+
+  numbers
+}
+
+pub fn PlainMap.add(edit self, text: Str, under: Size?) -> Size {
+  @points.push(Point { number: @next_number, text, under })
+  @next_number += 1
+  @next_number - 1
+}
+
+pub fn PlainMap.reword(edit self, number: Size, text: Str) { @points[@place(number)].text = text }
+
+pub fn PlainMap.toggle_link(edit self, number: Size, target: Size) {
+  edit links = @points[@place(number)].links
+  if links.find(target) is some(at) { _ = links.remove(at) } else { links.push(target) }
+}
+
+// Returns false if the move is refused.
+pub fn PlainMap.move(edit self, number: Size, under: Size?) -> Bool {
+  if under is some(target) and @path(target).has(number) { return false }
+  if under != @point(number).under {
+    moved = @points.remove(@place(number))
+    @points.push(Point { ..moved, under })
+  }
+
+  true
+}
+
+pub fn PlainMap.reorder(edit self, number: Size, direction: Direction) {
+  siblings = @points.filter(point => point.under == @point(number).under).map(point => point.number)
+  at = siblings.find(number) else panic("a claim is among its siblings")
+  neighbor = siblings.get(if direction is :up { at - 1 } else { at + 1 }) else return
+  @points.swap(@place(number), @place(neighbor))
+}
+
+pub fn PlainMap.remove(edit self, number: Size) {
+  gone = [number] + @outline(number)
+  @points.retain(point => not gone.has(point.number))
+  for edit point in @points { point.links.retain(link => not gone.has(link)) }
+}
+
+// Each attack is an attacker and its target.
+pub fn PlainMap.attacks(self) -> List<(Size, Size)> {
+  var found = List<(Size, Size)>()
+  for point in @points {
+    if point.under is some(parent) { found.push((point.number, parent)) }
+    for link in point.links { found.push((point.number, link)) }
+  }
+
+  found
+}
+
+// The list is indexed by number.
+pub fn PlainMap.verdicts(self) -> List<Verdict> { slow_verdicts(@next_number, @attacks()) }
+
+// Tries a rebuttal of every claim, and returns those that make the goal stand, lowest first.
+pub fn PlainMap.rescuers(self, goal: Size) -> List<Size> {
+  @outline().sorted().filter(target => {
+    var tried = copy self
+    _ = tried.add("rebuttal", target)
+    tried.verdicts()[goal] is :stands
+  })
+}
