@@ -181,8 +181,11 @@ pub fn App.delete(edit self) {
 }
 
 pub fn App.hold(edit self, purpose: Purpose) {
-  @held = Held { index: @selected else return, purpose }
-  @notice.clear()
+  held = Held { index: @selected else return, purpose }
+  @held = held
+
+  // A claim can be linked to itself, so the cursor is already on a target.
+  @notice = if purpose is :link { @preview(held, held.index) } else { "" }
 }
 
 // Lets go of the held claim with nothing changed, and puts the cursor back on it.

@@ -1,23 +1,7 @@
-// These tests type keys into the view, with no terminal.
+// These tests give examples of what the keys do. screen.tests tries generated sessions.
 import ./debate { Debate }
-import ./samples { launch, parse, written }
-
-type Driver { state: App, session: ui.Session, screen: Text = "" }
-
-fn Driver.new(source: Debate, size: (Int, Int) = (80, 24)) -> Driver {
-  var driver = Driver { state: App.new(source), session: ui.Session.new(size) }
-  driver.press("")
-  driver
-}
-
-fn Driver.press(edit self, typed: Str) {
-  @session.send_keys(typed, uses_alt: false)
-  edit state = @state
-  @screen =
-    @session.render((edit provider) => with ui.View = edit provider { show(edit state) }).text()
-}
-
-fn Driver.outline(self) -> Text { written(@state.map.debate) }
+import ./driver { Driver }
+import ./samples { launch, parse }
 
 test "an empty map says how to begin, and has nothing to attack" {
   var driver = Driver.new(Debate.new())
@@ -78,6 +62,14 @@ test "a cross-link can close a circle, and choosing it again removes it" {
   expect driver.screen.contains("? #1 Tabs → #2") and driver.screen.contains("? 2 undecided")
   driver.press("lj\r")
   expect driver.screen.contains("Unlinked. Now #1 falls, #2 stands.")
+}
+
+test "a link from a claim to itself shows its effect before it's made" {
+  var driver = Driver.new(parse("a"))
+  driver.press("l")
+  expect driver.screen.contains("If you press Enter, #1 is undecided.")
+  driver.press("\r")
+  expect driver.screen.contains("Linked. Now #1 is undecided.")
 }
 
 test "siblings are reordered, and an objection can become a proposal" {

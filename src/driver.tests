@@ -1,0 +1,25 @@
+// Types keys into the view, with no terminal.
+import extra/term_ui as ui
+import ./app { App }
+import ./debate { Debate }
+import ./samples { written }
+import ./view
+
+// `selection` is the part of the screen that the cursor is on.
+pub data Driver { state: App, session: ui.Session, screen: Text = "", selection: Text = "" }
+
+pub fn Driver.new(source: Debate, size: (Int, Int) = (80, 24)) -> Driver {
+  var driver = Driver { state: App.new(source), session: ui.Session.new(size) }
+  driver.press("")
+  driver
+}
+
+pub fn Driver.press(edit self, typed: Str) {
+  @session.send_keys(typed, uses_alt: false)
+  edit state = @state
+  frame = @session.render((edit provider) => with ui.View = edit provider { view.show(edit state) })
+  @screen = frame.text()
+  @selection = ui.highlighted_text(frame)
+}
+
+pub fn Driver.outline(self) -> Text { written(@state.map.debate) }

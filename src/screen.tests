@@ -1,0 +1,339 @@
+// Types generated sessions into the view. After each gesture, it compares the screen with what a
+// plain model says should be there, which is worked out afresh every time.
+import random
+import ./debate { Debate, Direction }
+import ./driver { Driver }
+import ./plain_map { PlainMap }
+import ./samples { Step, after_steps, launch }
+import ./verdicts { Verdict }
+
+// Each number picks one of the claims that exist by then.
+type Gesture =
+  | go(u8)
+  | step(Direction)
+  | propose
+  | object
+  | reword
+  | delete
+  | promote
+  | reorder(Direction)
+  | move(u8, Ending)
+  | link(u8, Ending)
+  | undo
+  | redo
+  | pin
+  | unpin
+  | next_star
+  | reopen
+
+type Ending = enter | escape
+
+// Claims are known here by their numbers.
+data Snapshot { map: PlainMap, cursor: Size? }
+
+type Trial {
+  driver: Driver,
+  now: Snapshot,
+  pin: Size? = none,
+  held: Size? = none,
+  past: List<Snapshot> = [],
+  future: List<Snapshot> = [],
+}
+
+fn Trial.new(source: Debate) -> Trial {
+  map = PlainMap.of(source)
+  cursor = map.outline().first()
+  Trial { driver: Driver.new(source, (160, 50)), now: Snapshot { map, cursor } }
+}
+
+fn Trial.perform(edit self, gesture: Gesture) {
+  rows = @now.map.outline()
+  var next = copy @now
+  match (gesture, @now.cursor) {
+    (:propose, _) => {
+      next.cursor = next.map.add("idea", none)
+      @change("nidea\r", next)
+    }
+    (:undo, _) => if @past.pop() is some(earlier) {
+      @future.push(@now)
+      @arrive("u", earlier)
+    } else {
+      @driver.press("u")
+    }
+    (:redo, _) => if @future.pop() is some(later) {
+      @past.push(@now)
+      @arrive("U", later)
+    } else {
+      @driver.press("U")
+    }
+    (:reopen, _) => {
+      reopened = Trial.new(Debate.from_json(@driver.state.map.debate.to_json()))
+      self = Trial { ..reopened, now: Snapshot { map: next.map, cursor: rows.first() } }
+    }
+    // On an empty map, every other key does nothing.
+    (_, none) => @driver.press("/aedpKJmlgrjk\r\x1b")
+    (:go(choice), some(_)) => @go(rows[choice % rows.size])
+    (:step(direction), some(cursor)) => {
+      @driver.press(if direction is :up { "k" } else { "j" })
+      @now.cursor = rows.get(@cursor_row() + if direction is :up { -1 } else { 1 }) else cursor
+    }
+    (:object, some(cursor)) => {
+      next.cursor = next.map.add("no", cursor)
+      @change("ano\r", next)
+    }
+    (:reword, some(cursor)) => {
+      next.map.reword(cursor, "{next.map.point(cursor).text}!")
+      @change("e!\r", next)
+    }
+    (:delete, some(cursor)) => {
+      next.map.remove(cursor)
+      next.cursor = next.map.outline().get(max(@cursor_row() - 1, 0))
+      @change("d", next)
+    }
+    (:promote, some(cursor)) => {
+      _ = next.map.move(cursor, none)
+      @change("p", next)
+    }
+    (:reorder(direction), some(cursor)) => {
+      next.map.reorder(cursor, direction)
+      @change(if direction is :up { "K" } else { "J" }, next)
+    }
+    (:move(choice, ending), some(cursor)) => {
+      target = rows[choice % rows.size]
+      @hold("m", target)
+      if next.map.move(cursor, target) { @place(next, ending) } else { @refuse(ending) }
+    }
+    (:link(choice, ending), some(cursor)) => {
+      target = rows[choice % rows.size]
+      @hold("l", target)
+      next.map.toggle_link(cursor, target)
+      @place(next, ending)
+    }
+    (:pin, some(cursor)) => {
+      @driver.press("g")
+      if @now.map.verdicts()[cursor] is not :stands { @pin = cursor }
+    }
+    (:unpin, some(_)) => {
+      @driver.press("\x1b")
+      @pin = none
+    }
+    (:next_star, some(_)) => @go_to_star()
+  }
+
+  @expect_screen()
+}
+
+fn Trial.cursor_row(self) -> Size {
+  @now.map.outline().find_where(number => number == @now.cursor) else panic("there's no cursor")
+}
+
+fn Trial.go(edit self, number: Size) {
+  @driver.press("/#{number}\r")
+  @now.cursor = number
+}
+
+fn Trial.go_to_star(edit self) {
+  @driver.press("r")
+  goal = @goal() else return
+  rows = @now.map.outline()
+  stars = @now.map.rescuers(goal)
+  below = @cursor_row() + 1
+  star = (rows[below..] + rows[..below]).first_where(number => stars.has(number)) else return
+  if not @now.map.path(star).has(goal) { @pin = goal }
+  @now.cursor = star
+}
+
+// Picks up the claim under the cursor, and goes to the target.
+fn Trial.hold(edit self, key: Str, target: Size) {
+  @driver.press(key)
+  @held = @now.cursor
+  @go(target)
+  @expect_screen()
+}
+
+// The preview and the notice after Enter both have to name just the verdicts that change.
+fn Trial.place(edit self, next: Snapshot, ending: Ending) {
+  changes = changed_verdicts(@now.map, next.map)
+  @expect_notice("If you press Enter, {changes else "no verdict changes"}.")
+  @now.cursor = @held.take()
+  if ending is :enter { @change("\r", next) } else { @driver.press("\x1b") }
+}
+
+fn Trial.refuse(edit self, ending: Ending) {
+  refusal = "A claim can't be nested under itself or its own replies. Use a cross-link."
+  if @now.cursor != @held { @expect_notice(refusal) }
+  @now.cursor = @held.take()
+  @driver.press(if ending is :enter { "\r" } else { "\x1b" })
+  if ending is :enter { @expect_notice(refusal) }
+}
+
+// Keys that change nothing leave nothing to undo.
+fn Trial.change(edit self, keys: Str, next: Snapshot) {
+  if next.map == @now.map { return @driver.press(keys) }
+  @past.push(@now)
+  @future.clear()
+  @arrive(keys, next)
+}
+
+fn Trial.arrive(edit self, keys: Str, next: Snapshot) {
+  @driver.state.mark_saved()
+  @driver.press(keys)
+  expect @driver.state.is_unsaved
+  @expect_notice(match changed_verdicts(@now.map, next.map) {
+    some(changes) => ". Now {changes}."
+    none => ". No verdict changed."
+  })
+
+  @now = next
+  if @pin is some(pinned) and (not next.map.has(pinned) or next.map.verdicts()[pinned] is :stands) {
+    @pin = none
+  }
+}
+
+fn changed_verdicts(before: PlainMap, after: PlainMap) -> Text? {
+  (was, now) = (before.verdicts(), after.verdicts())
+  changed = after.outline().filter(number => before.has(number) and was[number] != now[number])
+  if changed.is_empty() { return none }
+  changed
+    .sorted_by(number => (after.point(number).under is not none, number))
+    .map(number => "#{number} {verb(now[number])}")
+    .join(", ")
+}
+
+// The claim that the stars should be for.
+fn Trial.goal(self) -> Size? {
+  goal = @pin else try @now.map.path(try @now.cursor).last()
+  if @now.map.verdicts()[goal] is :stands { none } else { goal }
+}
+
+fn Trial.expect_notice(self, ending: Str) {
+  notice = @driver.state.notice
+  expect notice.ends_with(ending) and @driver.screen.contains(notice.first_bytes(150))
+}
+
+fn Trial.expect_screen(self) {
+  map = @now.map
+  verdicts = map.verdicts()
+  shown = map.outline().map(number => verdicts[number])
+  counts = Verdict.all.map(verdict => shown.count(each => each == verdict))
+  expect @driver.screen.lines()[0]
+    .ends_with("✓ {counts[0]} standing   ✗ {counts[1]} fallen   ? {counts[2]} undecided")
+
+  cursor = @now.cursor else {
+    expect @panel(1) == ["The map is empty. Press n to enter a proposal."]
+    expect not @driver.screen.contains("rescue")
+    return
+  }
+
+  stars = if @goal() is some(goal) { map.rescuers(goal) } else { [] }
+  expect @panel(1) == map.outline().map(number => @row(number, verdicts[number], stars.has(number)))
+  expect @driver.selection.contains("{mark(verdicts[cursor])} #{cursor} ")
+  expect @driver.screen.lines().first_where(line => line.starts_with("★")) == @advice(stars)
+
+  expect @driver.screen.contains("Why #{cursor} {verb(verdicts[cursor])} ")
+  expect @panel(3)[0].contains(" #{cursor} ")
+  for line in @panel(3).filter(line => not line.starts_with(" ")) {
+    number = line.split(' ').get(1)?.trim_prefix("#").to_int() else panic("no number in {line}")
+    expect line.starts_with("{mark(verdicts[number])} #{number} {map.point(number).text} — ")
+  }
+}
+
+// Returns the lines that aren't blank between one vertical border and the next.
+fn Trial.panel(self, border: Size) -> List<Text> {
+  cells = @driver.screen.lines().filter_map(line => line.split_text("│").get(border))
+  cells.map(cell => "{cell.trim_end()}").filter(cell => not cell.is_empty())
+}
+
+fn Trial.row(self, number: Size, verdict: Verdict, is_starred: Bool) -> Text {
+  point = @now.map.point(number)
+  depth = @now.map.path(number).size - 1
+  var line = match depth {
+    0 => ""
+    1..=12 => "{"  ".repeat(depth - 1)}↳ "
+    else => "{"depth {depth}".pad_start(21)} ↳ "
+  }
+
+  line.add("{mark(verdict)} #{number} {point.text}")
+  if not point.links.is_empty() { line.add(" → {labels(point.links)}") }
+  if is_starred and @goal() is some(goal) { line.add(" ★ rebut to rescue #{goal}") }
+  if @held == number { line.add(" ◀ held") }
+  line
+}
+
+fn Trial.advice(self, stars: [Size]) -> Text? {
+  goal = try @goal()
+  sentence = match stars.size {
+    0 => "No single rebuttal would rescue #{goal}."
+    1 => "To rescue #{goal}, rebut {labels(stars)}."
+    else => "To rescue #{goal}, rebut any one of {labels(stars)}."
+  }
+
+  "★ {sentence}{if @pin is none { "" } else { " (Pinned until Esc.)" }}"
+}
+
+fn labels(numbers: [Size]) -> Text { numbers.map(number => "#{number}").join(", ") }
+
+table mark(verdict: Verdict) -> Str {
+  :stands    => "✓"
+  :falls     => "✗"
+  :undecided => "?"
+}
+
+table verb(verdict: Verdict) -> Str {
+  :stands    => "stands"
+  :falls     => "falls"
+  :undecided => "is undecided"
+}
+
+test "the screen agrees with the model after any gestures" (
+  steps: List<Step>,
+  gestures: List<Gesture>,
+) {
+  var trial = Trial.new(after_steps(steps.first_items(6)))
+  trial.expect_screen()
+  for gesture in gestures.first_items(20) { trial.perform(gesture) }
+}
+
+// Generated lists are mostly short, but a stale star or pin can take many gestures to reach.
+test "the screen agrees with the model through a long session" (seed: u64) {
+  set_time_limit(120s)
+  var rng = random.new(seed)
+  var trial = Trial.new(launch())
+  for _ in 0..150 {
+    choice = u8(rng.below(256))
+    direction: Direction = if rng.below(2) == 0 { :up } else { :down }
+    growth: Gesture = if trial.now.map.points.size < 10 { :object } else { :delete }
+    gestures: List<Gesture> = [
+      :go(choice),
+      :go(choice),
+      :step(direction),
+      :propose,
+      growth,
+      growth,
+      growth,
+      :reword,
+      :delete,
+      :promote,
+      :reorder(direction),
+      :move(choice, :enter),
+      :move(choice, :enter),
+      :move(choice, :escape),
+      :link(choice, :enter),
+      :link(choice, :enter),
+      :link(choice, :escape),
+      :undo,
+      :undo,
+      :undo,
+      :redo,
+      :redo,
+      :pin,
+      :pin,
+      :unpin,
+      :next_star,
+      :next_star,
+    ]
+    trial.perform(gestures[rng.below(gestures.size)])
+  }
+
+  trial.perform(:reopen)
+}
