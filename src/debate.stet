@@ -1,5 +1,5 @@
 // The claims of a debate, how they're nested and linked, and the ways to change them.
-part debate_json
+part debate_json, proofs/debate
 
 import ./graph { Graph }
 import ./outline { Outline }
@@ -15,10 +15,32 @@ pub data Claim { number: Number, text: Wording, parent: Size? = none, links: Lis
 pub type Debate {
   // These are frozen so that the versions kept for undo can share them.
   pub readonly claims: List<Frozen<Claim>> = [],
-  // Each claim's index, once. Siblings are shown in this order. It's kept apart from the claims so
-  // that no verdict can depend on it.
+  // Siblings are shown in this order. It's kept apart from the claims so that no verdict can depend
+  // on it.
   pub readonly order: List<Size> = [],
   pub readonly next_number: Number = 1,
+}
+  claim lists_each_once(@order, @claims.size)
+
+  // Nothing is nested under, or linked to, a claim that isn't there.
+  claim every each in @claims {
+    (if each.parent is some(parent) { parent < @claims.size })
+      and every link in each.links { link < @claims.size }
+  }
+
+  // No two claims share a number, and the next one to be added won't either.
+  claim every later in 0..@claims.size {
+    @claims[later].number < @next_number
+      and every earlier in 0..later { @claims[earlier].number < @claims[later].number }
+  }
+
+// The list has each index below `size` exactly once.
+pub spec fn lists_each_once(indexes: [Size], size: Int) -> Bool {
+  indexes.size == size
+    and (every index in 0..size { indexes.has(index) })
+    and every later in 0..size {
+      indexes[later] < size and every earlier in 0..later { indexes[earlier] != indexes[later] }
+    }
 }
 
 pub table Refusal | message: Str {
@@ -114,7 +136,7 @@ pub fn Debate.toggle_link(edit self, attacker: Size, target: Size) {
 
 // Nests a claim last under another, or makes it a proposal. Its replies and cross-links go with it.
 pub fn Debate.move(edit self, index: Size, parent: Size?) {
-  require index < @size()
+  require index < @size(), if parent is some(target) { target < @size() }
 
   claim if fails { self == old self }
   claim if succeeds {
@@ -157,17 +179,25 @@ pub fn Debate.reorder(edit self, index: Size, direction: Direction) {
 // Removes a claim, all that's nested under it, and the cross-links to those. The claims that are
 // left keep their numbers, but not their indexes.
 pub fn Debate.remove(edit self, index: Size) {
-  removed = Set.of(Outline.new(self).thread(index).map(row => row.index))
-  var kept = List<Frozen<Claim>>(), new_indexes = List<Size?>()
-  for at, each in @claims {
+  @remove_all(Set.of(Outline.new(self).thread(index).map(row => row.index)))
+}
+
+fn Debate.remove_all(edit self, removed: Set<Size>) {
+  var kept = List<Size>(), new_indexes = List<Size?>()
+  for at in 0..@size() {
+    invariant new_indexes.size == at and closes_gaps(kept, new_indexes)
+
     new_indexes.push(if removed.has(at) { none } else { kept.size })
-    if not removed.has(at) { kept.push(each) }
+    if not removed.has(at) { kept.push(at) }
   }
 
-  @order = @order.filter_map(at => new_indexes[at])
-  @claims = kept.map(each => Frozen.of(Claim {
-    ..each.value,
-    parent: if each.parent is some(parent) { new_indexes[parent] } else { none },
-    links: each.links.filter_map(link => new_indexes[link]),
+  order = @order.filter_map(at => new_indexes[at])
+  proof order_survives_removal(@order, kept, new_indexes, order)
+  @claims = kept.map(at => Frozen.of(Claim {
+    ..@claims[at].value,
+    parent: if @claims[at].parent is some(parent) { new_indexes[parent] } else { none },
+    links: @claims[at].links.filter_map(link => new_indexes[link]),
   }))
+
+  @order = order
 }

@@ -41,12 +41,45 @@ pub fn Debate.to_json(self) -> Text {
 pub fn Debate.from_json(bytes: [u8]) -> Debate {
   saved = json.decode_saved<SavedMap>(bytes)
   saved.validate()
+  saved.to_debate()
+}
+
+// The number is that of one of the entries.
+spec fn is_listed(entries: [SavedClaim], count: Int, number: Int) -> Bool {
+  any at in 0..min(count, entries.size) { entries[at].number == number }
+}
+
+spec fn SavedMap.fits_at(self, at: Int) -> Bool {
+  0 <= at < @claims.size
+    and @claims[at].number < @next_number
+    and not is_listed(@claims, at, @claims[at].number)
+    and (if @claims[at].under is some(parent) { is_listed(@claims, at, parent) })
+    and every link in @claims[at].links { is_listed(@claims, @claims.size, link) }
+}
+
+fn SavedMap.to_debate(self) -> Debate {
+  proved require every at in 0..@claims.size { @fits_at(at) }
+
+  claim result.next_number == @next_number and result.claims.size == @claims.size
 
   // Indexes follow numbers, as they did before the save, so ties between reasons break the same
   // way.
-  by_number = saved.claims.sorted_by(entry => entry.number)
+  by_number = @claims.sorted_by(entry => entry.number)
+  prove every j in 0..@claims.size {
+    every i in 0..j { @claims[i].number != @claims[j].number }
+  }
+
+  prove every j in 0..by_number.size {
+    every i in 0..j { by_number[i].number < by_number[j].number }
+  }
+
   var indexes = Map<Number, Size>()
-  for index, entry in by_number { indexes[entry.number] = index }
+  for index, entry in by_number {
+    invariant every at in 0..index { indexes.get(by_number[at].number) == some(at) }
+    invariant every _, at in indexes { at < by_number.size }
+
+    indexes[entry.number] = index
+  }
 
   claims = by_number.map(entry => Frozen.of(Claim {
     number: entry.number,
@@ -55,17 +88,25 @@ pub fn Debate.from_json(bytes: [u8]) -> Debate {
     links: entry.links.map(number => indexes[number]),
   }))
 
-  Debate {
-    claims,
-    order: saved.claims.map(entry => indexes[entry.number]),
-    next_number: saved.next_number,
+  order = @claims.map(entry => indexes[entry.number])
+  prove every at in 0..order.size {
+    order[at] < order.size and by_number[order[at]] == @claims[at]
   }
+
+  Debate { claims, order, next_number: @next_number }
 }
 
 fn SavedMap.validate(self) {
+  claim if succeeds {
+    every at in 0..@claims.size { @fits_at(at) }
+  }
+
   listed = Set.of(@claims.map(entry => entry.number))
   var earlier = Set<Number>()
-  for entry in @claims {
+  for at, entry in @claims {
+    invariant every number: Number { earlier.has(number) == is_listed(@claims, at, number) }
+    invariant every done in 0..at { @fits_at(done) }
+
     if entry.flaw(earlier, listed, @next_number) is some(flaw) {
       fail InvalidClaim { number: entry.number, flaw }
     }
