@@ -28,6 +28,8 @@ pub type Debate {
       and every link in each.links { link < @claims.size }
   }
 
+  claim has_no_nesting_circle(@claims)
+
   // No two claims share a number, and the next one to be added won't either.
   claim every later in 0..@claims.size {
     @claims[later].number < @next_number
@@ -41,6 +43,40 @@ pub spec fn lists_each_once(indexes: [Size], size: Int) -> Bool {
     and every later in 0..size {
       indexes[later] < size and every earlier in 0..later { indexes[earlier] != indexes[later] }
     }
+}
+
+// The claims can be ranked so that each comes after its parent. So going up from any of them ends
+// at a proposal.
+pub spec fn has_no_nesting_circle(claims: [Frozen<Claim>]) -> Bool {
+  any ranking: Ranking { ranks_parents_first(claims, ranking) }
+}
+
+pub spec data Ranking { ranks: List<Int> }
+
+pub spec fn ranks_parents_first(claims: [Frozen<Claim>], ranking: Ranking) -> Bool {
+  ranks = ranking.ranks
+  ranks.size == claims.size and every index in 0..claims.size {
+    ranks[index] >= 0
+      and if claims[index].parent is some(parent) {
+        parent < ranks.size and ranks[parent] < ranks[index]
+      }
+  }
+}
+
+// The claim is `top` itself, or is nested under it at any depth.
+pub spec fn is_in_thread(claims: [Frozen<Claim>], index: Int, top: Int) -> Bool {
+  opaque
+  any levels: Levels { climbs_to(claims, index, top, levels.count) }
+}
+
+spec data Levels { count: Int }
+
+spec fn climbs_to(claims: [Frozen<Claim>], index: Int, top: Int, levels: Int) -> Bool {
+  decreases levels
+
+  if index == top { return true }
+  if levels <= 0 or not (0 <= index < claims.size) { return false }
+  claims[index].parent is some(parent) and climbs_to(claims, parent, top, levels - 1)
 }
 
 pub table Refusal | message: Str {
@@ -109,8 +145,10 @@ pub fn Debate.add(edit self, take text: Wording, parent: Size?) -> Size {
   if number == Int.max_value() { fail Refusal.out_of_numbers }
   @next_number = number + 1
 
+  spec before = @claims
   index = @size()
   @claims.push(Frozen.of(Claim { number, text, parent }))
+  proof adding_makes_no_circle(before, @claims)
   @order.push(index)
   index
 }
@@ -118,13 +156,16 @@ pub fn Debate.add(edit self, take text: Wording, parent: Size?) -> Size {
 pub fn Debate.reword(edit self, index: Size, take text: Wording) {
   require index < @size()
 
+  spec before = @claims
   @claims[index].edit_value(changed => changed.text = text)
+  proof same_parents_make_no_circle(before, @claims)
 }
 
 // Adds the cross-link, or removes it if it's already there.
 pub fn Debate.toggle_link(edit self, attacker: Size, target: Size) {
   require attacker < @size(), target < @size()
 
+  spec before = @claims
   @claims[attacker].edit_value(changed => {
     if changed.links.has(target) {
       changed.links.retain(link => link != target)
@@ -132,12 +173,16 @@ pub fn Debate.toggle_link(edit self, attacker: Size, target: Size) {
       changed.links.push(target)
     }
   })
+
+  proof same_parents_make_no_circle(before, @claims)
 }
 
 // Nests a claim last under another, or makes it a proposal. Its replies and cross-links go with it.
 pub fn Debate.move(edit self, index: Size, parent: Size?) {
   require index < @size(), if parent is some(target) { target < @size() }
 
+  // Only a move that would nest a claim under itself is refused.
+  claim fails == (parent is some(target) and is_in_thread(old @claims, target, index))
   claim if fails { self == old self }
   claim if succeeds {
     @claims[index].value == Claim { ..(old @claims)[index].value, parent }
@@ -145,18 +190,40 @@ pub fn Debate.move(edit self, index: Size, parent: Size?) {
 
   claim @size() == old @size()
   claim every other in 0..@size() { other == index or @claims[other] == (old @claims)[other] }
+  claim @next_number == old @next_number
 
+  // It goes last, and the others keep their order.
+  claim if succeeds {
+    @order
+      == if parent == (old @claims)[index].parent {
+        old @order
+      } else {
+        (old @order).filter(other => other != index) + [index]
+      }
+  }
+
+  proof parent_is_outside_thread(@claims, index)
   if parent == @claims[index].parent { return }
   if parent is some(target) and @is_within(target, index) { fail Refusal.under_itself }
 
+  spec before = @claims
   @claims[index].edit_value(changed => changed.parent = parent)
+  proof moving_makes_no_circle(before, @claims, index)
   @order.retain(other => other != index)
   @order.push(index)
 }
 
 fn Debate.is_within(self, index: Size, ancestor: Size) -> Bool {
+  claim result == is_in_thread(@claims, index, ancestor)
+
+  proof thread_follows_parents(@claims, ancestor)
   var at = index
-  while at != ancestor { at = @claims[at].parent else return false }
+  while at != ancestor {
+    invariant is_in_thread(@claims, at, ancestor) == is_in_thread(@claims, index, ancestor)
+
+    at = @claims[at].parent else return false
+  }
+
   true
 }
 
@@ -193,6 +260,7 @@ fn Debate.remove_all(edit self, removed: Set<Size>) {
 
   order = @order.filter_map(at => new_indexes[at])
   proof order_survives_removal(@order, kept, new_indexes, order)
+  spec before = @claims
   @claims = kept.map(at => Frozen.of(Claim {
     ..@claims[at].value,
     parent: if @claims[at].parent is some(parent) { new_indexes[parent] } else { none },
@@ -200,4 +268,5 @@ fn Debate.remove_all(edit self, removed: Set<Size>) {
   }))
 
   @order = order
+  proof removing_makes_no_circle(before, @claims, kept)
 }

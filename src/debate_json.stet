@@ -93,6 +93,7 @@ fn SavedMap.to_debate(self) -> Debate {
     order[at] < order.size and by_number[order[at]] == @claims[at]
   }
 
+  proof listing_parents_first_makes_no_circle(claims, order)
   Debate { claims, order, next_number: @next_number }
 }
 
