@@ -90,7 +90,15 @@ pub fn Debate.new() -> Debate { Debate {} }
 
 pub fn Debate.size(self) -> Size { @claims.size }
 
-pub fn Debate.find(self, number: Int) -> Size? { @claims.find_where(each => each.number == number) }
+pub fn Debate.find(self, number: Int) -> Size? {
+  claim every index in 0..@claims.size {
+    (result == some(index)) == (@claims[index].number == number)
+  }
+
+  claim if result is some(index) { index < @claims.size }
+
+  @claims.find_where(each => each.number == number)
+}
 
 pub fn Debate.label(self, index: Size) -> Text { "#{@claims[index].number}" }
 
@@ -133,12 +141,17 @@ pub fn Debate.graph(self) -> Graph {
 pub fn Debate.add(edit self, take text: Wording, parent: Size?) -> Size {
   require if parent is some(target) { target < @size() }
 
+  claim fails == (old @next_number == Int.max_value())
+  claim if fails { self == old self }
   claim if succeeds {
     result == old @size()
       and @size() == result + 1
-      and @claims[result].parent == parent
-      and @claims[result].links.is_empty()
+      and @claims[result].value == Claim { number: old @next_number, text: old text, parent }
       and every other in 0..result { @claims[other] == (old @claims)[other] }
+  }
+
+  claim if succeeds {
+    @order == old @order + [result] and @next_number == old @next_number + 1
   }
 
   number = @next_number
@@ -153,8 +166,21 @@ pub fn Debate.add(edit self, take text: Wording, parent: Size?) -> Size {
   index
 }
 
+// Nothing differs but the claim with this index.
+pub spec fn changes_only(index: Int, before: Debate, after: Debate) -> Bool {
+  after.order == before.order
+    and after.next_number == before.next_number
+    and after.claims.size == before.claims.size
+    and every other in 0..before.claims.size {
+      other == index or after.claims[other] == before.claims[other]
+    }
+}
+
 pub fn Debate.reword(edit self, index: Size, take text: Wording) {
   require index < @size()
+
+  claim changes_only(index, old self, self)
+  claim @claims[index].value == Claim { ..(old @claims)[index].value, text: old text }
 
   spec before = @claims
   @claims[index].edit_value(changed => changed.text = text)
@@ -164,6 +190,13 @@ pub fn Debate.reword(edit self, index: Size, take text: Wording) {
 // Adds the cross-link, or removes it if it's already there.
 pub fn Debate.toggle_link(edit self, attacker: Size, target: Size) {
   require attacker < @size(), target < @size()
+
+  spec was = (old @claims)[attacker].value
+  claim changes_only(attacker, old self, self)
+  claim @claims[attacker].value == Claim { ..was, links: @claims[attacker].links }
+  claim every other: Size {
+    @claims[attacker].links.has(other) == (was.links.has(other) != (other == target))
+  }
 
   spec before = @claims
   @claims[attacker].edit_value(changed => {
@@ -229,7 +262,15 @@ fn Debate.is_within(self, index: Size, ancestor: Size) -> Bool {
 
 // Swaps a claim with the sibling above or below it, if there is one.
 pub fn Debate.reorder(edit self, index: Size, direction: Direction) {
-  claim @claims == old @claims
+  require index < @size()
+
+  claim @claims == old @claims and @next_number == old @next_number
+  claim never panics
+
+  // Only the claim and its siblings change places.
+  claim every at in 0..@size() {
+    @order[at] == (old @order)[at] or @claims[(old @order)[at]].parent == @claims[index].parent
+  }
 
   parent = @claims[index].parent
   at = @order.find(index) else panic("every claim has a place in the order")
