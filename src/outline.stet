@@ -1,15 +1,53 @@
 // Lays a debate out as an outline, with each claim below the one that it's nested under.
-import ./debate { Debate }
+part proofs/outline
+
+import ./debate { Claim, Debate }
 
 // `proposal` is the claim at the top of this row's thread.
 pub data Row { index: Size, depth: Size, proposal: Size }
 
 pub type Outline { pub readonly rows: List<Row>, positions: List<Size> }
+  claim @positions.size == @rows.size and knows_positions(@rows, @positions)
+  claim every index in 0..@positions.size { has_row(@rows, @positions, index) }
+
+// The outline has a row for each claim, and each row is in its place.
+pub spec fn Outline.shows(self, claims: [Frozen<Claim>]) -> Bool {
+  @rows.size == claims.size
+    and every at in 0..@rows.size { belongs_at(claims, @rows, @positions, @rows[at], at) }
+}
+
+// A proposal is at the margin. Any other claim is one level deeper than its parent, which is the
+// nearest row above that's less deep.
+spec fn belongs_at(
+  claims: [Frozen<Claim>],
+  rows: [Row],
+  positions: [Size],
+  row: Row,
+  at: Int,
+) -> Bool {
+  row.index < claims.size and at <= rows.size and match claims[row.index].parent {
+    none => row.depth == 0 and row.proposal == row.index
+    some(parent) => has_row(rows, positions, parent)
+      and positions[parent] < at
+      and row.depth == rows[positions[parent]].depth + 1
+      and row.proposal == rows[positions[parent]].proposal
+      and every between in positions[parent] + 1..at { rows[between].depth >= row.depth }
+  }
+}
 
 pub fn Outline.new(source: Debate) -> Outline {
+  claim result.shows(source.claims)
+  claim never panics
+
+  // Every claim is shown, and none twice.
+  claim debate.lists_each_once(result.rows.map(row => row.index), source.claims.size)
+
   // These lists are backward, since they go on a stack. A thread may be too deep for recursion.
   var children = List.filled(source.size(), List<Size>()), stack = List<Row>()
-  for index in reverse source.order {
+  for at, index in reverse source.order {
+    invariant children.size == source.claims.size
+    invariant sorts_by_parent(source.claims, source.order, at, children, stack)
+
     if source.claims[index].parent is some(parent) {
       children[parent].push(index)
     } else {
@@ -18,13 +56,27 @@ pub fn Outline.new(source: Debate) -> Outline {
   }
 
   var rows = List<Row>(), positions = List.filled(source.size(), Size(0))
+  prove lists_children(source.claims, children)
   while stack.pop() is some(row) {
+    invariant is_partial_outline(source.claims, rows, positions, stack)
+
+    spec before = Layout { rows, positions, stack }
     positions[row.index] = rows.size
     rows.push(row)
-    for index in children[row.index] { stack.push(Row { ..row, index, depth: row.depth + 1 }) }
+    for done, index in children[row.index] {
+      invariant stacks_replies(before.stack, row, children[row.index], done, stack)
+
+      stack.push(Row { ..row, index, depth: row.depth + 1 })
+    }
+
+    proof next_row_keeps_outline(source.claims, children, before, row, Layout {
+      rows,
+      positions,
+      stack,
+    })
   }
 
-  if rows.size != source.size() { panic("every claim is nested under a proposal") }
+  proof finished_outline_has_every_claim(source.claims, rows, positions)
   Outline { rows, positions }
 }
 
