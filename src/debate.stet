@@ -287,13 +287,49 @@ pub fn Debate.reorder(edit self, index: Size, direction: Direction) {
 // Removes a claim, all that's nested under it, and the cross-links to those. The claims that are
 // left keep their numbers, but not their indexes.
 pub fn Debate.remove(edit self, index: Size) {
+  require index < @size()
+
+  spec kept = range_list(0, old @claims.size).filter(at => not is_in_thread(old @claims, at, index))
+  claim keeps_only(kept, old self, self)
+
+  // No reply is left behind, to become a proposal.
+  claim every now in 0..kept.size {
+    (@claims[now].parent is none) == ((old @claims)[kept[now]].parent is none)
+  }
+
+  spec before = self
   @remove_all(Set.of(Outline.new(self).thread(index).map(row => row.index)))
+  proof removing_a_thread_orphans_nothing(before, index, kept, self)
+}
+
+// `after` has just the claims whose old indexes are in `kept`. They have the numbers and words that
+// they had, and the same attacks on each other.
+pub spec fn keeps_only(kept: [Int], before: Debate, after: Debate) -> Bool {
+  after.next_number == before.next_number
+    and after.claims.size == kept.size
+    and (every was in kept { 0 <= was < before.claims.size })
+    and every now in 0..kept.size {
+      left = after.claims[now].value
+      was = before.claims[kept[now]].value
+      left.number == was.number and left.text == was.text and every target in 0..kept.size {
+        (left.parent is some(parent) and parent == target)
+            == (was.parent is some(parent) and parent == kept[target])
+          and left.links.has(target) == was.links.has(kept[target])
+      }
+    }
 }
 
 fn Debate.remove_all(edit self, removed: Set<Size>) {
+  claim keeps_only(
+    range_list(0, old @claims.size).filter(at => not removed.has(at)),
+    old self,
+    self,
+  )
+
   var kept = List<Size>(), new_indexes = List<Size?>()
   for at in 0..@size() {
     invariant new_indexes.size == at and closes_gaps(kept, new_indexes)
+    invariant kept == range_list(0, at).filter(each => not removed.has(each))
 
     new_indexes.push(if removed.has(at) { none } else { kept.size })
     if not removed.has(at) { kept.push(at) }

@@ -1,7 +1,7 @@
 // Lays a debate out as an outline, with each claim below the one that it's nested under.
 part proofs/outline
 
-import ./debate { Claim, Debate }
+import ./debate { Claim, Debate, is_in_thread }
 
 // `proposal` is the claim at the top of this row's thread.
 pub data Row { index: Size, depth: Size, proposal: Size }
@@ -97,8 +97,26 @@ pub fn Outline.next_where(self, index: Size, is_wanted: fn(Size) -> Bool) -> Siz
 
 // Returns the rows of a claim and of all that's nested under it.
 pub fn Outline.thread(self, index: Size) -> [Row] {
+  require index < @rows.size
+
+  claim every claims: List<Frozen<Claim>> {
+    if @shows(claims) {
+      every other in 0..claims.size {
+        (any row in result { row.index == other }) == is_in_thread(claims, other, index)
+      }
+    }
+  } by {
+    deeper_rows_are_the_thread(claims, self, index, result)
+  }
+
   start = @position(index)
   var end = start + 1
-  while end < @rows.size and @rows[end].depth > @rows[start].depth { end += 1 }
+  while end < @rows.size and @rows[end].depth > @rows[start].depth {
+    invariant start < end <= @rows.size
+      and every at in start + 1..end { @rows[at].depth > @rows[start].depth }
+
+    end += 1
+  }
+
   @rows[start..end]
 }

@@ -223,3 +223,17 @@ proof fn listing_parents_first_makes_no_circle(claims: [Frozen<Claim>], order: [
   prove every at in 0..order.size { ranks[order[at]] == at }
   ranking_shows_no_circle(claims, Ranking { ranks })
 }
+
+proof fn removing_a_thread_orphans_nothing(before: Debate, top: Size, kept: [Int], after: Debate) {
+  require keeps_only(kept, before, after)
+  require every was in 0..before.claims.size {
+    kept.has(was) != is_in_thread(before.claims, was, top)
+  }
+
+  claim every now in 0..kept.size {
+    (after.claims[now].parent is none) == (before.claims[kept[now]].parent is none)
+  } by {
+    thread_follows_parent(before.claims, kept[now], top)
+    if before.claims[kept[now]].parent is some(parent) { prove kept.has(parent) }
+  }
+}

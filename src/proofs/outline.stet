@@ -212,3 +212,46 @@ proof fn claim_is_reached(
     claim_is_reached(claims, ranking, rows, positions, parent)
   }
 }
+
+// The rows after `start` and before `end` are all that follow it and are deeper.
+spec fn ends_thread(rows: [Row], start: Int, end: Int) -> Bool {
+  0 <= start < end <= rows.size
+    and (every at in start + 1..end { rows[at].depth > rows[start].depth })
+    and (end == rows.size or rows[end].depth <= rows[start].depth)
+}
+
+proof fn deeper_rows_are_the_thread(
+  claims: [Frozen<Claim>],
+  layout: Outline,
+  top: Size,
+  found: [Row],
+) {
+  require layout.shows(claims), top < claims.size
+
+  spec start = layout.positions[top]
+
+  require ends_thread(layout.rows, start, start + found.size)
+  require found == layout.rows[start..start + found.size]
+
+  claim every other in 0..claims.size {
+    (any row in found { row.index == other }) == is_in_thread(claims, other, top)
+  } by {
+    at = layout.positions[other]
+    row_is_in_thread(claims, layout, top, start + found.size, at)
+    if start <= at < start + found.size { prove found[at - start].index == other }
+  }
+}
+
+proof fn row_is_in_thread(claims: [Frozen<Claim>], layout: Outline, top: Size, end: Int, at: Size) {
+  require layout.shows(claims), top < claims.size, at < claims.size
+  require ends_thread(layout.rows, layout.positions[top], end)
+  decreases at
+
+  claim is_in_thread(claims, layout.rows[at].index, top) == (layout.positions[top] <= at < end)
+
+  debate.thread_follows_parents(claims, top)
+  prove belongs_at(claims, layout.rows, layout.positions, layout.rows[at], at)
+  if claims[layout.rows[at].index].parent is some(parent) {
+    row_is_in_thread(claims, layout, top, end, layout.positions[parent])
+  }
+}
