@@ -3,7 +3,7 @@ import unicode
 import ./debate { Debate, Direction }
 import ./judged { Judged }
 import ./outline { Outline }
-import ./rescue
+import ./stars { Stars }
 import ./verdicts
 import ./wording
 
@@ -16,9 +16,6 @@ pub type Prompt = proposal | objection | rewording | search
 pub data Held { index: Size, purpose: Purpose }
 pub type Purpose = move | link
 
-// A claim that doesn't stand, and the claims that one rebuttal could attack to rescue it.
-pub data Highlights { goal: Size, targets: List<Size> }
-
 type Version { debate: Frozen<Debate>, selected: Size? }
 
 pub type App {
@@ -29,9 +26,7 @@ pub type App {
   pub readonly selected: Size?,
   pub readonly mode: Mode = :browsing,
   pub readonly held: Held? = none,
-  pub readonly highlights: Highlights? = none,
-  // The claim to rescue, if the user has chosen one. Otherwise it's the proposal above the cursor.
-  pub readonly pinned_goal: debate.Number? = none,
+  pub readonly stars: Stars,
   pub typed: Text = "",
   // What the last key did.
   pub notice: Text = "",
@@ -43,26 +38,31 @@ pub type App {
   past: List<Version> = [],
   future: List<Version> = [],
 }
+  // What the screen is drawn from is never out of date. A Judged vouches for its own verdicts.
+  claim @outline.value.shows(@map.debate.claims)
+  claim @stars.are_current(@map.value, @selected)
 
 pub fn App.new(take source: Debate) -> App {
+  claim result.map.debate == old source
+
   layout = Outline.new(source)
-  var state = App {
-    selected: layout.rows.first()?.index,
-    map: Frozen.of(Judged.new(source)),
+  map = Judged.new(source)
+  selected = layout.rows.first()?.index
+  App {
+    selected,
+    stars: Stars {}.updated(map, layout, selected),
+    map: Frozen.of(map),
     outline: Frozen.of(layout),
   }
-
-  state.update_highlights()
-  state
 }
 
 pub fn App.select(edit self, index: Size) {
   require index < @map.debate.size()
 
   if @selected == some(index) { return }
-  @selected = index
   @notice = if @held is some(held) { @preview(held, index) } else { "" }
-  @update_highlights()
+  @stars = @stars.updated(@map.value, @outline.value, index)
+  @selected = index
 }
 
 pub fn App.move_cursor(edit self, rows: Int) {
@@ -72,11 +72,11 @@ pub fn App.move_cursor(edit self, rows: Int) {
 
 pub fn App.go_to_highlight(edit self) {
   index = @selected else return
-  shown = @highlights else return
+  shown = @stars.highlights else return
   next = @outline.next_where(index, other => shown.targets.has(other)) else return
 
   // In another thread, the highlights would switch to that thread's proposal.
-  if @outline.proposal(next) != shown.goal { @pinned_goal = @map.debate.claims[shown.goal].number }
+  if @outline.proposal(next) != shown.goal { @set_pin(@map.debate.claims[shown.goal].number) }
   @select(next)
 }
 
@@ -87,33 +87,13 @@ pub fn App.pin_goal(edit self) {
     return
   }
 
-  @pinned_goal = @map.debate.claims[index].number
-  @update_highlights()
+  @set_pin(@map.debate.claims[index].number)
 }
 
-pub fn App.unpin_goal(edit self) {
-  @pinned_goal = none
-  @update_highlights()
-}
+pub fn App.unpin_goal(edit self) { @set_pin(none) }
 
-// The search is the slowest thing here, so its result is kept for as long as the goal is the same.
-fn App.update_highlights(edit self) {
-  pinned = @unrescued_pin()
-  if pinned is none { @pinned_goal = none }
-
-  if (pinned else @selected.map(index => @outline.proposal(index))) is some(goal)
-      and @map.verdict(goal) is not :stands {
-    if @highlights?.goal == some(goal) { return }
-    @highlights = Highlights { goal, targets: rescue.targets(@map.value, goal) }
-  } else {
-    @highlights = none
-  }
-}
-
-// Returns the pinned goal, unless it has been rescued or deleted.
-fn App.unrescued_pin(self) -> Size? {
-  index = try @map.debate.find(try @pinned_goal)
-  if @map.verdict(index) is :stands { none } else { index }
+fn App.set_pin(edit self, pin: debate.Number?) {
+  @stars = Stars { ..@stars, pin }.updated(@map.value, @outline.value, @selected)
 }
 
 pub fn App.open_help(edit self) { @mode = :help }
@@ -269,9 +249,8 @@ fn App.show(edit self, take source: Debate, selected: Size?, done: Str) {
   @outline = Frozen.of(Outline.new(source))
   before = replace(edit @map, Frozen.of(Judged.new(source)))
   @selected = selected
+  @stars = Stars { pin: @stars.pin }.updated(@map.value, @outline.value, selected)
   @is_unsaved = true
-  @highlights = none
-  @update_highlights()
   @notice = match describe_changes(before.value, @map.value) {
     some(changes) => "{done} Now {changes}."
     none => "{done} No verdict changed."

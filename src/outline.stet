@@ -83,7 +83,21 @@ pub fn Outline.new(source: Debate) -> Outline {
 // Returns the position in `rows` of the claim with this index.
 pub fn Outline.position(self, index: Size) -> Size { @positions[index] }
 
-pub fn Outline.proposal(self, index: Size) -> Size { @rows[@position(index)].proposal }
+pub fn Outline.proposal(self, index: Size) -> Size {
+  require index < @rows.size
+
+  claim every claims: List<Frozen<Claim>> {
+    if @shows(claims) {
+      result < claims.size and every top in 0..claims.size {
+        (result == top) == (claims[top].parent is none and is_in_thread(claims, index, top))
+      }
+    }
+  } by {
+    row_knows_its_proposal(claims, self, @positions[index])
+  }
+
+  @rows[@position(index)].proposal
+}
 
 // Returns the next claim below this one that's wanted, going on from the top after the last row.
 pub fn Outline.next_where(self, index: Size, is_wanted: fn(Size) -> Bool) -> Size? {

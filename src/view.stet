@@ -104,7 +104,7 @@ fn claim_row(state: App, row: Row) {
     })
   }
 
-  if state.highlights is some(found) and found.targets.has(row.index) {
+  if state.stars.highlights is some(found) and found.targets.has(row.index) {
     runs.push(Run {
       text: " ★ rebut to rescue {state.map.debate.label(found.goal)}",
       style: highlight,
@@ -156,8 +156,8 @@ fn reasons_panel(state: App, width: ui.Length, height: ui.Length) {
 
 // This takes a row even when it's empty, so that the panels don't jump.
 fn advice_line(state: App) {
-  found = state.highlights else return ui.label("")
-  pin = if state.pinned_goal is none { "" } else { " (Pinned until Esc.)" }
+  found = state.stars.highlights else return ui.label("")
+  pin = if state.stars.pin is none { "" } else { " (Pinned until Esc.)" }
   ui.label("★ {rescue.advice(state.map.value, found.goal, found.targets)}{pin}", style: highlight)
 }
 

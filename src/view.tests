@@ -151,7 +151,7 @@ test "any fallen claim can be pinned as the goal, until it's deleted" {
   driver.press("jjgkd")
   expect driver.screen.contains("To rescue #3, rebut #4.")
   driver.press("jd")
-  expect driver.state.pinned_goal is none and driver.state.highlights is none
+  expect driver.state.stars.pin is none and driver.state.stars.highlights is none
 }
 
 test "a pin ends when its claim is rescued, and the stars go back to the proposal" {

@@ -255,3 +255,21 @@ proof fn row_is_in_thread(claims: [Frozen<Claim>], layout: Outline, top: Size, e
     row_is_in_thread(claims, layout, top, end, layout.positions[parent])
   }
 }
+
+proof fn row_knows_its_proposal(claims: [Frozen<Claim>], layout: Outline, at: Size) {
+  require layout.shows(claims), at < claims.size
+  decreases at
+
+  spec row = layout.rows[at]
+  claim row.proposal < claims.size
+  claim every top in 0..claims.size {
+    (row.proposal == top) == (claims[top].parent is none and is_in_thread(claims, row.index, top))
+  } by {
+    debate.thread_follows_parents(claims, top)
+  }
+
+  prove belongs_at(claims, layout.rows, layout.positions, row, at)
+  if claims[row.index].parent is some(parent) {
+    row_knows_its_proposal(claims, layout, layout.positions[parent])
+  }
+}

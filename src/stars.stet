@@ -1,0 +1,72 @@
+// Which claim the stars are for, and which claims have one.
+import ./debate { Number, is_in_thread }
+import ./judged { Judged }
+import ./outline { Outline }
+import ./rescue
+
+// A claim that doesn't stand, and the claims that one rebuttal could attack to rescue it.
+pub data Highlights { goal: Size, targets: List<Size> }
+
+// `pin` is the claim to rescue, if the user has chosen one. Otherwise it's the proposal above the
+// cursor.
+pub data Stars { pin: Number? = none, highlights: Highlights? = none }
+
+// These are the stars for this map, with the cursor on this claim.
+pub spec fn Stars.are_current(self, map: Judged, selected: Size?) -> Bool {
+  (if @pin is some(number) { needs_rescue(map, number) })
+    and @are_exact(map)
+    and every index in 0..map.rulings.size {
+      (@highlights is some(shown) and shown.goal == index)
+        == (@is_goal(map, selected, index) and map.rulings[index].verdict is not :stands)
+    }
+}
+
+pub spec fn needs_rescue(map: Judged, number: Number) -> Bool {
+  any index in 0..map.rulings.size {
+    map.debate.claims[index].number == number and map.rulings[index].verdict is not :stands
+  }
+}
+
+spec fn Stars.is_goal(self, map: Judged, selected: Size?, index: Size) -> Bool {
+  claims = map.debate.claims
+  index < claims.size and match @pin {
+    some(number) => claims[index].number == number
+    none => claims[index].parent is none
+      and selected is some(cursor)
+      and is_in_thread(claims, cursor, index)
+  }
+}
+
+// A claim has a star exactly when rebutting it would make the goal stand.
+pub spec fn Stars.are_exact(self, map: Judged) -> Bool {
+  if @highlights is some(shown) {
+    shown.goal < map.rulings.size and every target in 0..map.rulings.size {
+      rescue.predicts(map.graph, target, shown.goal, shown.targets.has(target))
+    }
+  }
+}
+
+// The search is the slowest thing here, so its result is kept for as long as the goal is the same.
+// After a change to the map, start again from no highlights.
+pub fn Stars.updated(take self, map: Judged, layout: Outline, selected: Size?) -> Stars {
+  proved require layout.shows(map.debate.claims), @are_exact(map)
+
+  claim result.are_current(map, selected)
+
+  // A pin ends when its claim is rescued or deleted, and not before.
+  claim result.pin
+    == if old @pin is some(number) and needs_rescue(map, number) { old @pin } else { none }
+
+  pinned = @unrescued_pin(map)
+  pin = if pinned is none { none } else { @pin }
+  goal = pinned else selected.map(index => layout.proposal(index)) else return Stars {}
+  if map.verdict(goal) is :stands { return Stars {} }
+  if @highlights?.goal == some(goal) { return Stars { pin, highlights: @highlights } }
+  Stars { pin, highlights: Highlights { goal, targets: rescue.targets(map, goal) } }
+}
+
+// Returns the pinned goal, unless it has been rescued or deleted.
+fn Stars.unrescued_pin(self, map: Judged) -> Size? {
+  index = try map.debate.find(try @pin)
+  if map.verdict(index) is :stands { none } else { index }
+}
