@@ -42,6 +42,27 @@ pub type App {
   claim @outline.value.shows(@map.debate.claims)
   claim @stars.are_current(@map.value, @selected)
 
+  // Only `mark_saved` lets main forget that there's work to save.
+  claim every method except [mark_saved] {
+    @is_unsaved or (not old @is_unsaved and @map.debate == old @map.debate)
+  }
+
+  // Undo always reaches back to the map that was opened. `show` is only the last part of a change.
+  claim every method except [show] {
+    oldest(@past, @map.debate) == oldest(old @past, old @map.debate)
+  }
+
+spec fn oldest(past: [Version], present: Debate) -> Debate {
+  if past.is_empty() { present } else { past[0].debate.value }
+}
+
+// Every version that undo and redo can reach, oldest first. The map is the one at `past.size`.
+spec fn App.history(self) -> [Debate] {
+  @past.map(version => version.debate.value)
+    + [@map.debate]
+    + @future.reversed().map(version => version.debate.value)
+}
+
 pub fn App.new(take source: Debate) -> App {
   claim result.map.debate == old source
 
@@ -203,18 +224,24 @@ fn App.preview(self, held: Held, target: Size) -> Text {
 }
 
 pub fn App.undo(edit self) {
+  claim @history() == (old self).history() and @past.size == max(old @past.size - 1, 0)
+
   version = @past.pop() else return
   @future.push(@version())
   @show(version.debate.value, version.selected, "Undone.")
 }
 
 pub fn App.redo(edit self) {
+  claim @history() == (old self).history() and @future.size == max(old @future.size - 1, 0)
+
   version = @future.pop() else return
   @past.push(@version())
   @show(version.debate.value, version.selected, "Redone.")
 }
 
 pub fn App.mark_saved(edit self) {
+  claim @map.debate == old @map.debate
+
   @is_unsaved = false
   @save_error = none
 }
@@ -225,6 +252,13 @@ fn App.version(self) -> Version {
 
 // Every new change to the debate goes through here. `action` returns the claim to select afterward.
 fn App.change(edit self, done: Str, action: fn(edit Debate) -> Size? fails debate.Refusal) {
+  // A change that does anything is one step for undo.
+  claim if @map.debate == old @map.debate {
+    @past == old @past and @future == old @future
+  } else {
+    @past == old @past + [(old self).version()] and @future.is_empty()
+  }
+
   var draft = copy @map.debate
   selected = action(edit draft) catch refusal {
     @notice = refusal.message
@@ -246,6 +280,8 @@ fn App.change_selected(edit self, done: Str, action: fn(edit Debate, Size) fails
 }
 
 fn App.show(edit self, take source: Debate, selected: Size?, done: Str) {
+  claim @map.debate == old source and @is_unsaved and @past == old @past and @future == old @future
+
   @outline = Frozen.of(Outline.new(source))
   before = replace(edit @map, Frozen.of(Judged.new(source)))
   @selected = selected

@@ -191,4 +191,6 @@ test "a file whose claims don't fit together is refused" {
 test "a file with unsafe text, or a field that a save would drop, is refused" {
   expect read_with(`{"number": 2, "text": "\u001b[2J"}`) fails json.Error { .. }
   expect read_with(`{"number": 2, "text": "b", "author": "Ann"}`) fails json.Error { .. }
+  expect read_with(`{"number": 2, "text": "b", "text": "c"}`) fails json.Error { .. }
+  expect Debate.from_json(`{"next_number": 1, "claims": [], "title": "a"}`) fails json.Error { .. }
 }

@@ -20,6 +20,12 @@ data Options {
 
 Options is cli.Cli { file as "FILE" }
 
+// Only `autosave` decides that the map has been saved.
+claim never uses App.mark_saved except [autosave]
+
+// Nothing writes to a file but a save, which checks it first, and an export.
+claim never uses files except [files.read, MapFile.save, export]
+
 // How long the program has to finish after a signal such as SIGTERM.
 const time_to_stop = 5s
 const save_interval = 250ms
@@ -28,6 +34,11 @@ type State { app: App, file: MapFile }
 
 // The user can go on working after a failure, and the save is tried again.
 fn autosave(path: Path, edit state: State) {
+  // A map counts as saved only once that very map has been written.
+  claim before App.mark_saved(saved) {
+    last MapFile.save(_, _, source) returned _ and source == saved.map.debate
+  }
+
   state.file.save(path, state.app.map.debate) catch e {
     state.app.save_error = "{e}"
     return

@@ -78,6 +78,51 @@ test "of two copies that edit at once, one saves and the other prints its work" 
   })
 }
 
+test "a file that someone edits while it's open is left as they wrote it" with scenarios {
+  theirs = each(samples.parse("Theirs").to_json(), "damaged", "")
+  has_saved = each(true, false)
+  scenarios.run(main, autostart: false, () => {
+    write_file("map.json", samples.parse("Ship").to_json())
+    process = start()
+    if has_saved {
+      process.type_text("aWait\r")
+      expect becomes_true(1s, () => saved_outline() == "Ship\n  Wait")
+    }
+
+    write_file("map.json", theirs)
+    press(process, "nMine\r", "Not saved")
+    process.type_text("nAlso mine\rq")
+    expect process.wait_for_exit(1s) == 1 and read_file("map.json") == theirs
+    expect process.stdout().contains(`"text": "Also mine"`)
+  })
+}
+
+test "an undo and a redo are saved like any other change" with scenarios {
+  scenarios.run(main, autostart: false, () => {
+    process = start()
+    for (keys, expected) in [
+      ("nShip\raWait\r", "Ship\n  Wait"),
+      ("u", "Ship"),
+      ("U", "Ship\n  Wait"),
+    ] {
+      process.type_text(keys)
+      expect becomes_true(1s, () => saved_outline() == expected)
+    }
+
+    process.signal(:kill)
+  })
+}
+
+test "looking around neither creates a file nor rewrites one" with scenarios {
+  contents: Text? = each(none, some(launch().to_json().replace("\n", "")))
+  scenarios.run(main, autostart: false, () => {
+    if contents is some(text) { write_file("map.json", text) }
+    process = start()
+    process.type_text("Kpgrjkuq")
+    expect process.wait_for_exit(1s) == 0 and read_file("map.json") == contents
+  })
+}
+
 test "a full disk is reported until a save works" with scenarios {
   scenarios.run(main, autostart: false, () => {
     process = start()

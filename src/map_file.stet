@@ -21,6 +21,15 @@ pub fn MapFile.is_missing(self) -> Bool { @known.value is none }
 
 // Fails with `changed` if someone else has written to the file.
 pub fn MapFile.save(edit self, path: Path, source: Debate) {
+  claim before file_changes.Snapshot.replace_if_unchanged(seen, _, _, _) {
+    seen.bytes is none
+      or seen.bytes == (old self).known.value
+      or seen.bytes == (old self).attempted.value
+  }
+
+  claim if succeeds { file_changes.Snapshot.replace_if_unchanged returned _ }
+  claim never uses files except [files.read, file_changes.Snapshot.replace_if_unchanged]
+
   found = file_changes.snapshot(path)
   is_ours = found.bytes == @known.value or found.bytes == @attempted.value
   if found.bytes is not none and not is_ours { fail io.error(path, :changed) }
