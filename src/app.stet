@@ -134,13 +134,26 @@ pub fn App.start_typing(edit self, prompt: Prompt) {
 
 // Blank text leaves the prompt open.
 pub fn App.finish_typing(edit self) {
+  // An objection that's entered rescues the goal if its target had a star, and otherwise doesn't.
+  claim if old @mode is :typing(:objection) and @map.debate != old @map.debate {
+    if old @selected is some(target) and old @stars.highlights is some(shown) {
+      verdicts.has_verdict(@map.rulings, shown.goal, :stands) == shown.targets.has(target)
+    }
+  }
+
   :typing(prompt) = @mode else return
   text = wording.tidy(@typed) else return
   @mode = :browsing
   selected = @selected
   match prompt {
     :proposal => @change("Added.", (edit draft) => draft.add(text, none))
-    :objection => @change("Added.", (edit draft) => draft.add(text, selected))
+    :objection => {
+      spec before = self
+      @change("Added.", (edit draft) => draft.add(text, selected))
+      proof if selected is some(target) and @map.debate != before.map.debate {
+        stars.objection_follows_stars(before.stars, before.map.value, target, @map.value)
+      }
+    }
     :rewording => @change_selected("Reworded.", (edit draft, index) => draft.reword(index, text))
     :search => @search(text)
   }
@@ -198,6 +211,12 @@ pub fn App.release(edit self) {
 
 // Moves or links the held claim to the one under the cursor.
 pub fn App.place(edit self) {
+  // The map becomes the one that `preview` describes, or stays as it is if that's a refusal.
+  claim if old @held is some(held) and old @selected is some(target) {
+    (if held.outcome(old @map.debate, target) returns previewed { @map.debate == previewed })
+      and if held.outcome(old @map.debate, target) fails _ { @map.debate == old @map.debate }
+  }
+
   held = @held else return
   target = @selected else return
   @release()
@@ -216,10 +235,15 @@ fn Held.apply(self, edit draft: Debate, target: Size) {
   }
 }
 
+fn Held.outcome(self, source: Debate, target: Size) -> Debate {
+  var draft = copy source
+  @apply(edit draft, target)
+  draft
+}
+
 // Says what would happen if the held claim were placed on the target.
 fn App.preview(self, held: Held, target: Size) -> Text {
-  var draft = copy @map.debate
-  held.apply(edit draft, target) catch refusal { return refusal.message }
+  draft = held.outcome(@map.debate, target) catch refusal { return refusal.message }
   "If you press Enter, {describe_changes(@map.value, Judged.new(draft)) else "no verdict changes"}."
 }
 
@@ -295,15 +319,48 @@ fn App.show(edit self, take source: Debate, selected: Size?, done: Str) {
 
 // Says which claims have a different verdict than they had, with proposals first.
 fn describe_changes(before: Judged, after: Judged) -> Text? {
+  changed = changed_verdicts(before, after)
+  if changed.is_empty() { return none }
+  changed
+    .sorted_by(index => after.debate.claims[index].parent is not none)
+    .map(index => after.finding(index))
+    .join(", ")
+}
+
+// Returns the index in `after` of each claim that's in both maps, with different verdicts.
+fn changed_verdicts(before: Judged, after: Judged) -> List<Size> {
+  claim every index in result { index < after.rulings.size }
+  claim every now in 0..after.rulings.size {
+    result.has(now) == any was in 0..before.rulings.size {
+      before.debate.claims[was].number == after.debate.claims[now].number
+        and before.rulings[was].verdict != after.rulings[now].verdict
+    }
+  }
+
   var earlier = Map<debate.Number, verdicts.Verdict>()
-  for index, each in before.debate.claims { earlier[each.number] = before.verdict(index) }
+  for index, each in before.debate.claims {
+    invariant every was in 0..index {
+      earlier.get(before.debate.claims[was].number) == some(before.rulings[was].verdict)
+    }
+
+    invariant every number, _ in earlier {
+      any was in 0..index { before.debate.claims[was].number == number }
+    }
+
+    earlier[each.number] = before.verdict(index)
+  }
 
   var changed = List<Size>()
   for index, each in after.debate.claims {
+    invariant every now in changed { now < index }
+    invariant every now in 0..index {
+      changed.has(now)
+        == (earlier.get(after.debate.claims[now].number) is some(was)
+          and was != after.rulings[now].verdict)
+    }
+
     if earlier.get(each.number) is some(was) and was != after.verdict(index) { changed.push(index) }
   }
 
-  if changed.is_empty() { return none }
-  changed.sort_by(index => after.debate.claims[index].parent is not none)
-  changed.map(index => after.finding(index)).join(", ")
+  changed
 }

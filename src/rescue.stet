@@ -84,7 +84,6 @@ pub proof fn advice_is_exact(before: Judged, goal: Size, target: Size, after: Ju
   require every index in 0..size { after.debate.claims[index] == before.debate.claims[index] }
   require after.debate.claims[size].parent == some(target),
     after.debate.claims[size].links.is_empty()
-  require every each in before.debate.claims { not each.value.attacks(size) }
 
   claim if targets(before, goal) returns found {
     found.has(target) == (after.verdict(goal) is :stands)

@@ -1,8 +1,10 @@
 // Which claim the stars are for, and which claims have one.
 import ./debate { Number, is_in_thread }
+import ./graph { adds_rebuttal }
 import ./judged { Judged }
 import ./outline { Outline }
 import ./rescue
+import ./verdicts { has_verdict }
 
 // A claim that doesn't stand, and the claims that one rebuttal could attack to rescue it.
 pub data Highlights { goal: Size, targets: List<Size> }
@@ -69,4 +71,19 @@ pub fn Stars.updated(take self, map: Judged, layout: Outline, selected: Size?) -
 fn Stars.unrescued_pin(self, map: Judged) -> Size? {
   index = try map.debate.find(try @pin)
   if map.verdict(index) is :stands { none } else { index }
+}
+
+pub proof fn objection_follows_stars(shown: Stars, before: Judged, target: Size, after: Judged) {
+  size = before.debate.claims.size
+
+  require shown.are_exact(before), target < size, after.debate.claims.size == size + 1
+  require every index in 0..size { after.debate.claims[index] == before.debate.claims[index] }
+  require after.debate.claims[size].parent == some(target),
+    after.debate.claims[size].links.is_empty()
+
+  claim if shown.highlights is some(found) {
+    has_verdict(after.rulings, found.goal, :stands) == found.targets.has(target)
+  }
+
+  prove adds_rebuttal(before.graph, target, after.graph)
 }
