@@ -93,6 +93,11 @@ pub fn PlainMap.attacks(self) -> List<(Size, Size)> {
   found
 }
 
+// Returns each attacker once, lowest first.
+pub fn PlainMap.attackers(self, target: Size) -> List<Size> {
+  @outline().sorted().filter(number => @attacks().has((number, target)))
+}
+
 // The list is indexed by number.
 pub fn PlainMap.verdicts(self) -> List<Verdict> { slow_verdicts(@next_number, @attacks()) }
 
@@ -104,3 +109,5 @@ pub fn PlainMap.rescuers(self, goal: Size) -> List<Size> {
     tried.verdicts()[goal] is :stands
   })
 }
+
+pub fn labels(numbers: [Size]) -> Text { numbers.map(number => "#{number}").join(", ") }

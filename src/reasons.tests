@@ -1,3 +1,4 @@
+import ./plain_map { PlainMap, labels }
 import ./samples { Step, after_steps, launch, parse }
 
 fn told(source: Str, index: Size) -> List<Text> {
@@ -53,5 +54,32 @@ test "every chain is complete, and reaches an unchallenged claim or a circle" (s
     } else {
       expect links.any(link => map.graph.attackers[link].is_empty())
     }
+  }
+}
+
+test "each explanation is true of the plain model" (steps: List<Step>) {
+  map = Judged.new(after_steps(steps.first_items(16)))
+  plain = PlainMap.of(map.debate)
+  marks = plain.verdicts()
+  for index, each in map.debate.claims {
+    attackers = plain.attackers(each.number)
+    standing = attackers.filter(attacker => marks[attacker] is :stands)
+    undecided = attackers.filter(attacker => marks[attacker] is :undecided)
+    truths: List<Text> = match (standing.size, undecided.size, attackers.size) {
+      (0, 0, 0) => ["stands because nobody has challenged it"]
+      (0, 0, 1) => ["stands because its only attacker, {labels(attackers)}, falls"]
+      (0, 0, _) => ["stands because all its attackers fall: {labels(attackers)}"]
+      (0, 1, _) => ["is undecided because no attacker stands, but {labels(undecided)} is undecided"]
+      (0, _, _) => [
+        "is undecided because no attacker stands, but {labels(undecided)} are undecided",
+      ]
+      (1, _, _) => ["falls because {labels(standing)} attacks it and stands"]
+      else => standing.map(first => {
+        others = labels(standing.filter(other => other != first))
+        "falls because #{first} attacks it and stands (likewise {others})"
+      })
+    }
+
+    expect truths.has(explain(map, index))
   }
 }

@@ -3,7 +3,7 @@
 import random
 import ./debate { Debate, Direction }
 import ./driver { Driver }
-import ./plain_map { PlainMap }
+import ./plain_map { PlainMap, labels }
 import ./samples { Step, after_steps, launch }
 import ./verdicts { Verdict }
 
@@ -270,8 +270,6 @@ fn Trial.advice(self, stars: [Size]) -> Text? {
 
   "★ {sentence}{if @pin is none { "" } else { " (Pinned until Esc.)" }}"
 }
-
-fn labels(numbers: [Size]) -> Text { numbers.map(number => "#{number}").join(", ") }
 
 table mark(verdict: Verdict) -> Str {
   :stands    => "✓"
