@@ -1,4 +1,5 @@
 // Writes a debate's verdicts and their reasons as Markdown.
+import ./debate { lists_each_once }
 import ./judged { Judged }
 import ./outline { Outline }
 import ./reasons
@@ -30,16 +31,57 @@ fn proposal_section(map: Judged, index: Size) -> Text {
   section
 }
 
-// In the order of the rulings, any verdict's chain can be followed without repeating its links.
 fn all_claims_section(map: Judged, indexes: [Size]) -> Text {
+  proved require lists_each_once(indexes, map.rulings.size)
+
   var section = "\n## Every claim\n\nEach settled verdict follows from those above it. Undecided claims come last.\n\n"
-  for index in indexes.sorted_by(
-    each => (map.verdict(each) is :undecided, map.rulings[each].step)
-  ) {
-    section.add(reason_line(map, index))
-  }
+  for index in in_order_of_rulings(map, indexes) { section.add(reason_line(map, index)) }
 
   section
+}
+
+// In this order, any verdict's chain can be followed without repeating its links.
+fn in_order_of_rulings(map: Judged, indexes: [Size]) -> List<Size> {
+  proved require lists_each_once(indexes, map.rulings.size)
+
+  claim lists_each_once(result, map.rulings.size)
+
+  // Undecided claims come last.
+  claim every at in 0..result.size {
+    if map.verdict(result[at]) is :undecided {
+      every below in at..result.size { map.verdict(result[below]) is :undecided }
+    }
+  }
+
+  // Each settled verdict follows from those above it.
+  claim every at in 0..result.size {
+    map.verdict(result[at]) is :undecided or reasons.is_supported(map, result[at], result[..at])
+  } by {
+    earlier_rulings_are_above(map, result, at)
+  }
+
+  indexes.sorted_by(each => (map.verdict(each) is :undecided, map.rulings[each].step))
+}
+
+proof fn earlier_rulings_are_above(map: Judged, listed: [Size], at: Size) {
+  require lists_each_once(listed, map.rulings.size), at < listed.size
+
+  spec ruling = map.rulings[listed[at]]
+
+  require ruling.verdict is :undecided or every below in at..listed.size {
+    map.rulings[listed[below]].verdict is :undecided
+      or map.rulings[listed[below]].step >= ruling.step
+  }
+
+  claim ruling.verdict is :undecided or reasons.is_supported(map, listed[at], listed[..at])
+
+  prove every other in 0..map.rulings.size {
+    if ruling.verdict is not :undecided
+        and map.rulings[other].verdict is not :undecided
+        and map.rulings[other].step < ruling.step {
+      listed[..at].has(other)
+    }
+  }
 }
 
 fn reason_line(map: Judged, index: Size) -> Text {

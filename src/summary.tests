@@ -1,4 +1,5 @@
-import ./samples { launch, parse }
+import ./plain_map { PlainMap, labels }
+import ./samples { Step, after_steps, launch, parse }
 
 test "a summary gives each proposal's chain and rescue, and then every verdict" {
   expect markdown(Judged.new(launch())) == """
@@ -48,4 +49,54 @@ test "a claim can't add markup" {
 
 test "an empty map has only its totals" {
   expect markdown(Judged.new(parse(""))).ends_with("0 claims: 0 standing, 0 fallen, 0 undecided.\n")
+}
+
+// Returns the number of each claim that's listed, once it has checked the rest of its line.
+fn listed_in(section: Str, map: Judged) -> List<Size> {
+  section.lines().filter(line => line.starts_with("- ")).map(line => {
+    number = line.split(' ').get(2)?.trim_prefix("#").to_int() else panic("no number in {line}")
+    index = map.debate.find(number) else panic("there's no #{number}")
+    text = map.debate.claims[index].text
+    expect line == "- {map.verdict(index).mark} #{number} “{text}” {reasons.explain(map, index)}."
+    Size(number)
+  })
+}
+
+test "any summary has each proposal's reasons and rescue, and each claim once" (steps: List<Step>) {
+  map = Judged.new(after_steps(steps.first_items(12)))
+  plain = PlainMap.of(map.debate)
+  marks = plain.verdicts()
+  proposals = plain.points.filter(point => point.under is none)
+  page = markdown(map)
+  sections = page.split_text("\n## ").list()
+  expect sections.size == proposals.size + 2
+
+  for at, proposal in proposals {
+    (section, number) = (sections[at + 1], proposal.number)
+    expect section.starts_with("Proposal #{number} {marks[number].verb}: {proposal.text}\n")
+    chain = reasons.chain(map, map.debate.find(number) else panic("there's no #{number}"))
+    expect listed_in(section, map) == chain.map(link => Size(map.debate.claims[link].number))
+    expect section.contains("the circle") == (marks[number] is :undecided)
+
+    rescuers = plain.rescuers(number)
+    if marks[number] is :stands {
+      expect not section.contains("rescue")
+    } else if rescuers.is_empty() {
+      expect section.ends_with("No single rebuttal would rescue #{number}.\n")
+    } else {
+      expect section.contains("To rescue #{number}, rebut")
+        and section.ends_with(" {labels(rescuers)}.\n")
+    }
+  }
+
+  listed = listed_in(sections[proposals.size + 1], map)
+  expect listed.sorted() == plain.outline().sorted()
+  for at, number in listed {
+    above = plain.attackers(number).filter(attacker => listed[..at].has(attacker))
+    expect match marks[number] {
+      :stands => above == plain.attackers(number)
+      :falls => above.any(attacker => marks[attacker] is :stands)
+      :undecided => listed[at..].all(below => marks[below] is :undecided)
+    }
+  }
 }
