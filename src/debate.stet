@@ -1,5 +1,5 @@
 // The claims of a debate, how they're nested and linked, and the ways to change them.
-part debate_json, proofs/debate
+part debate_json, proofs/debate, proofs/debate_json
 
 import ./graph { Graph }
 import ./outline { Outline }
@@ -28,6 +28,7 @@ pub type Debate {
       and every link in each.links { link < @claims.size }
   }
 
+  claim every each in @claims { each.links.all_distinct(link => link) }
   claim has_no_nesting_circle(@claims)
 
   // No two claims share a number, and the next one to be added won't either.
@@ -346,4 +347,7 @@ fn Debate.remove_all(edit self, removed: Set<Size>) {
 
   @order = order
   proof removing_makes_no_circle(before, @claims, kept)
+  prove every now in 0..kept.size { @claims[now].links.all_distinct(link => link) } by {
+    renumbering_repeats_nothing(before[kept[now]].links, kept, new_indexes)
+  }
 }

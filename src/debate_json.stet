@@ -24,8 +24,13 @@ pub InvalidClaim is Shown {
   fn text(self) -> LogLine { "claim #{@number} {@flaw.message}" }
 }
 
-pub fn Debate.to_json(self) -> Text {
-  claims = Outline.new(self).rows.map(row => {
+pub fn Debate.to_json(self) -> Text { json.pretty(json.encode(@to_saved())) + "\n" }
+
+fn Debate.to_saved(self) -> SavedMap {
+  claim result.is_valid() and result.describes(self)
+
+  layout = Outline.new(self)
+  claims = layout.rows.map(row => {
     listed = @claims[row.index]
     SavedClaim {
       number: listed.number,
@@ -35,32 +40,25 @@ pub fn Debate.to_json(self) -> Text {
     }
   })
 
-  json.pretty(json.encode(SavedMap { next_number: @next_number, claims })) + "\n"
+  saved = SavedMap { next_number: @next_number, claims }
+  proof outline_is_valid_file(self, layout, saved)
+  saved
 }
 
 pub fn Debate.from_json(bytes: [u8]) -> Debate {
+  claim if json.decode_saved<SavedMap>(bytes) returns file {
+    succeeds == file.is_valid() and if succeeds { file.describes(result) }
+  }
+
   saved = json.decode_saved<SavedMap>(bytes)
   saved.validate()
   saved.to_debate()
 }
 
-// The number is that of one of the entries.
-spec fn is_listed(entries: [SavedClaim], count: Int, number: Int) -> Bool {
-  any at in 0..min(count, entries.size) { entries[at].number == number }
-}
-
-spec fn SavedMap.fits_at(self, at: Int) -> Bool {
-  0 <= at < @claims.size
-    and @claims[at].number < @next_number
-    and not is_listed(@claims, at, @claims[at].number)
-    and (if @claims[at].under is some(parent) { is_listed(@claims, at, parent) })
-    and every link in @claims[at].links { is_listed(@claims, @claims.size, link) }
-}
-
 fn SavedMap.to_debate(self) -> Debate {
-  proved require every at in 0..@claims.size { @fits_at(at) }
+  proved require @is_valid()
 
-  claim result.next_number == @next_number and result.claims.size == @claims.size
+  claim @describes(result)
 
   // Indexes follow numbers, as they did before the save, so ties between reasons break the same
   // way.
@@ -94,13 +92,13 @@ fn SavedMap.to_debate(self) -> Debate {
   }
 
   proof listing_parents_first_makes_no_circle(claims, order)
+  prove every index in 0..claims.size { by_number[index].describes(claims[index].value, claims) }
+  prove every index in 0..claims.size { claims[index].links.all_distinct(link => link) }
   Debate { claims, order, next_number: @next_number }
 }
 
 fn SavedMap.validate(self) {
-  claim if succeeds {
-    every at in 0..@claims.size { @fits_at(at) }
-  }
+  claim succeeds == @is_valid()
 
   listed = Set.of(@claims.map(entry => entry.number))
   var earlier = Set<Number>()
@@ -125,4 +123,61 @@ fn SavedClaim.flaw(self, earlier: Set<Number>, listed: Set<Number>, next_number:
   if @links.any(link => not listed.has(link)) { return :unknown_link }
   if Set.of(@links).size < @links.size { return :repeated_link }
   none
+}
+
+// One of the first `count` entries has this number.
+spec fn is_listed(entries: [SavedClaim], count: Int, number: Int) -> Bool {
+  any at in 0..min(count, entries.size) { entries[at].number == number }
+}
+
+// The entry has none of the flaws.
+spec fn SavedMap.fits_at(self, at: Int) -> Bool {
+  0 <= at < @claims.size
+    and @claims[at].number < @next_number
+    and not is_listed(@claims, at, @claims[at].number)
+    and (if @claims[at].under is some(parent) { is_listed(@claims, at, parent) })
+    and @claims[at].links.all_distinct(link => link)
+    and every link in @claims[at].links { is_listed(@claims, @claims.size, link) }
+}
+
+spec fn SavedMap.is_valid(self) -> Bool {
+  every at in 0..@claims.size { @fits_at(at) }
+}
+
+// The file has the debate's claims, and no others.
+spec fn SavedMap.describes(self, source: Debate) -> Bool {
+  @next_number == source.next_number
+    and (every entry in @claims {
+      any each in source.claims { entry.describes(each.value, source.claims) }
+    })
+    and every each in source.claims {
+      any entry in @claims { entry.describes(each.value, source.claims) }
+    }
+}
+
+spec fn SavedClaim.describes(self, each: Claim, claims: [Frozen<Claim>]) -> Bool {
+  @number == each.number
+    and @text == each.text
+    and (match each.parent {
+      some(parent) => parent < claims.size and @under == some(claims[parent].number)
+      none => @under is none
+    })
+    and @links.size == each.links.size
+    and every at in 0..@links.size {
+      each.links[at] < claims.size and @links[at] == claims[each.links[at]].number
+    }
+}
+
+// What's saved is valid, so it isn't refused, and it reopens with the same claims and numbers.
+pub proof fn saving_loses_nothing(source: Debate) {
+  claim if source.to_saved() returns saved {
+    saved.is_valid()
+      and if saved.to_debate() returns reopened {
+        reopened.claims == source.claims and reopened.next_number == source.next_number
+      }
+  }
+
+  if source.to_saved() returns saved and saved.to_debate() returns reopened {
+    one_file_describes_one_debate(saved, source, reopened)
+  }
 }
