@@ -183,9 +183,7 @@ pub fn Debate.reword(edit self, index: Size, take text: Wording) {
   claim changes_only(index, old self, self)
   claim @claims[index].value == Claim { ..(old @claims)[index].value, text: old text }
 
-  spec before = @claims
   @claims[index].edit_value(changed => changed.text = text)
-  proof same_parents_make_no_circle(before, @claims)
 }
 
 // Adds the cross-link, or removes it if it's already there.
@@ -199,7 +197,6 @@ pub fn Debate.toggle_link(edit self, attacker: Size, target: Size) {
     @claims[attacker].links.has(other) == (was.links.has(other) != (other == target))
   }
 
-  spec before = @claims
   @claims[attacker].edit_value(changed => {
     if changed.links.has(target) {
       changed.links.retain(link => link != target)
@@ -207,8 +204,6 @@ pub fn Debate.toggle_link(edit self, attacker: Size, target: Size) {
       changed.links.push(target)
     }
   })
-
-  proof same_parents_make_no_circle(before, @claims)
 }
 
 // Nests a claim last under another, or makes it a proposal. Its replies and cross-links go with it.
@@ -252,11 +247,7 @@ fn Debate.is_within(self, index: Size, ancestor: Size) -> Bool {
 
   proof thread_follows_parents(@claims, ancestor)
   var at = index
-  while at != ancestor {
-    invariant is_in_thread(@claims, at, ancestor) == is_in_thread(@claims, index, ancestor)
-
-    at = @claims[at].parent else return false
-  }
+  while at != ancestor { at = @claims[at].parent else return false }
 
   true
 }

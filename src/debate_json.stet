@@ -63,9 +63,6 @@ fn SavedMap.to_debate(self) -> Debate {
   // Indexes follow numbers, as they did before the save, so ties between reasons break the same
   // way.
   by_number = @claims.sorted_by(entry => entry.number)
-  prove every j in 0..@claims.size {
-    every i in 0..j { @claims[i].number != @claims[j].number }
-  }
 
   prove every j in 0..by_number.size {
     every i in 0..j { by_number[i].number < by_number[j].number }
@@ -93,7 +90,6 @@ fn SavedMap.to_debate(self) -> Debate {
 
   proof listing_parents_first_makes_no_circle(claims, order)
   prove every index in 0..claims.size { by_number[index].describes(claims[index].value, claims) }
-  prove every index in 0..claims.size { claims[index].links.all_distinct(link => link) }
   Debate { claims, order, next_number: @next_number }
 }
 

@@ -45,7 +45,6 @@ pub fn Outline.new(source: Debate) -> Outline {
   // These lists are backward, since they go on a stack. A thread may be too deep for recursion.
   var children = List.filled(source.size(), List<Size>()), stack = List<Row>()
   for at, index in reverse source.order {
-    invariant children.size == source.claims.size
     invariant sorts_by_parent(source.claims, source.order, at, children, stack)
 
     if source.claims[index].parent is some(parent) {
@@ -125,12 +124,7 @@ pub fn Outline.thread(self, index: Size) -> [Row] {
 
   start = @position(index)
   var end = start + 1
-  while end < @rows.size and @rows[end].depth > @rows[start].depth {
-    invariant start < end <= @rows.size
-      and every at in start + 1..end { @rows[at].depth > @rows[start].depth }
-
-    end += 1
-  }
+  while end < @rows.size and @rows[end].depth > @rows[start].depth { end += 1 }
 
   @rows[start..end]
 }

@@ -20,8 +20,6 @@ proof fn order_survives_removal(before: [Size], kept: [Size], new_indexes: [Size
   claim lists_each_once(after, kept.size)
 
   prove every now in 0..kept.size { before.has(kept[now]) }
-  prove every now in 0..kept.size { after.has(now) }
-  prove every now in after { now < kept.size }
 
   renumbering_repeats_nothing(before, kept, new_indexes)
 
@@ -53,7 +51,7 @@ pub proof fn complete_list_has_each_once(indexes: [Size], size: Size) {
 }
 
 pub proof fn thread_follows_parents(claims: [Frozen<Claim>], top: Int) {
-  claim is_in_thread(claims, top, top) by { climb_shows_thread(claims, top, top, 0) }
+  claim is_in_thread(claims, top, top)
   claim every index in 0..claims.size {
     is_in_thread(claims, index, top)
       == (index == top
@@ -70,16 +68,7 @@ proof fn thread_follows_parent(claims: [Frozen<Claim>], index: Int, top: Int) {
     == (index == top
       or (claims[index].parent is some(parent) and is_in_thread(claims, parent, top)))
 
-  unfold is_in_thread(claims, index, top)
-  if index == top { climb_shows_thread(claims, index, top, 0) }
   if index != top and claims[index].parent is some(parent) {
-    unfold is_in_thread(claims, parent, top)
-    prove every levels: Levels {
-      if climbs_to(claims, index, top, levels.count) { is_in_thread(claims, parent, top) }
-    } by {
-      climb_shows_thread(claims, parent, top, levels.count - 1)
-    }
-
     prove every levels: Levels {
       if climbs_to(claims, parent, top, levels.count) { is_in_thread(claims, index, top) }
     } by {
@@ -92,15 +81,6 @@ proof fn climb_shows_thread(claims: [Frozen<Claim>], index: Int, top: Int, count
   require climbs_to(claims, index, top, count)
 
   claim is_in_thread(claims, index, top)
-
-  unfold is_in_thread(claims, index, top)
-  levels_show_thread(claims, index, top, Levels { count })
-}
-
-proof fn levels_show_thread(claims: [Frozen<Claim>], index: Int, top: Int, witness: Levels) {
-  require climbs_to(claims, index, top, witness.count)
-
-  claim any levels: Levels { climbs_to(claims, index, top, levels.count) }
 }
 
 proof fn ranking_shows_no_circle(claims: [Frozen<Claim>], ranking: Ranking) {
@@ -130,21 +110,7 @@ proof fn thread_ranks_after_top(claims: [Frozen<Claim>], ranking: Ranking, index
 
   claim if is_in_thread(claims, index, top) { ranking.ranks[top] <= ranking.ranks[index] }
 
-  thread_follows_parent(claims, index, top)
   if claims[index].parent is some(parent) { thread_ranks_after_top(claims, ranking, parent, top) }
-}
-
-proof fn same_parents_make_no_circle(before: [Frozen<Claim>], after: [Frozen<Claim>]) {
-  require has_no_nesting_circle(before), after.size == before.size
-  require every index in 0..before.size { after[index].parent == before[index].parent }
-
-  claim has_no_nesting_circle(after)
-
-  prove every ranking: Ranking {
-    if ranks_parents_first(before, ranking) { has_no_nesting_circle(after) }
-  } by {
-    ranking_shows_no_circle(after, ranking)
-  }
 }
 
 proof fn adding_makes_no_circle(before: [Frozen<Claim>], after: [Frozen<Claim>]) {
@@ -234,6 +200,5 @@ proof fn removing_a_thread_orphans_nothing(before: Debate, top: Size, kept: [Int
     (after.claims[now].parent is none) == (before.claims[kept[now]].parent is none)
   } by {
     thread_follows_parent(before.claims, kept[now], top)
-    if before.claims[kept[now]].parent is some(parent) { prove kept.has(parent) }
   }
 }

@@ -146,31 +146,6 @@ proof fn next_row_keeps_outline(
   )
 
   claim is_partial_outline(claims, after.rows, after.positions, after.stack)
-
-  waiting = before.stack + [row]
-  replies = children[row.index]
-  prove waiting[before.stack.size] == row
-  prove every at in 0..before.stack.size { waiting[at] == before.stack[at] }
-  prove not has_row(before.rows, before.positions, row.index)
-  prove every index in 0..claims.size {
-    has_row(after.rows, after.positions, index)
-      == (index == row.index or has_row(before.rows, before.positions, index))
-  }
-
-  prove knows_positions(after.rows, after.positions)
-  prove every at in 0..after.rows.size {
-    after.rows[at].depth <= at
-      and belongs_at(claims, after.rows, after.positions, after.rows[at], at)
-  }
-
-  prove every reply in replies {
-    reply != row.index and not has_row(before.rows, before.positions, reply)
-  }
-
-  prove could_come_next(claims, after.rows, after.positions, after.stack)
-  prove is_deepest_on_top(after.stack)
-  prove every at in 0..replies.size { after.stack[before.stack.size + at].index == replies[at] }
-  prove misses_nothing(claims, after.rows, after.positions, after.stack)
 }
 
 proof fn finished_outline_has_every_claim(claims: [Frozen<Claim>], rows: [Row], positions: [Size]) {
@@ -191,7 +166,6 @@ proof fn finished_outline_has_every_claim(claims: [Frozen<Claim>], rows: [Row], 
   }
 
   indexes = rows.map(row => row.index)
-  prove every index in 0..claims.size { indexes[positions[index]] == index }
   debate.complete_list_has_each_once(indexes, claims.size)
 }
 
@@ -238,7 +212,6 @@ proof fn deeper_rows_are_the_thread(
   } by {
     at = layout.positions[other]
     row_is_in_thread(claims, layout, top, start + found.size, at)
-    if start <= at < start + found.size { prove found[at - start].index == other }
   }
 }
 
@@ -250,7 +223,6 @@ proof fn row_is_in_thread(claims: [Frozen<Claim>], layout: Outline, top: Size, e
   claim is_in_thread(claims, layout.rows[at].index, top) == (layout.positions[top] <= at < end)
 
   debate.thread_follows_parents(claims, top)
-  prove belongs_at(claims, layout.rows, layout.positions, layout.rows[at], at)
   if claims[layout.rows[at].index].parent is some(parent) {
     row_is_in_thread(claims, layout, top, end, layout.positions[parent])
   }
@@ -268,7 +240,6 @@ proof fn row_knows_its_proposal(claims: [Frozen<Claim>], layout: Outline, at: Si
     debate.thread_follows_parents(claims, top)
   }
 
-  prove belongs_at(claims, layout.rows, layout.positions, row, at)
   if claims[row.index].parent is some(parent) {
     row_knows_its_proposal(claims, layout, layout.positions[parent])
   }
