@@ -1,12 +1,19 @@
 // Types keys into the view, with no terminal.
 import extra/term_ui as ui
+import extra/tui { Color, Run }
 import ./app { App }
 import ./debate { Debate }
 import ./samples { written }
 import ./view
 
 // `selection` is the part of the screen that the cursor is on.
-pub data Driver { state: App, session: ui.Session, screen: Text = "", selection: Text = "" }
+pub data Driver {
+  state: App,
+  session: ui.Session,
+  screen: Text = "",
+  selection: Text = "",
+  runs: List<Run> = [],
+}
 
 pub fn Driver.new(source: Debate, size: (Int, Int) = (80, 24)) -> Driver {
   var driver = Driver { state: App.new(source), session: ui.Session.new(size) }
@@ -20,6 +27,11 @@ pub fn Driver.press(edit self, typed: Str) {
   frame = @session.render((edit provider) => with ui.View = edit provider { view.show(edit state) })
   @screen = frame.text()
   @selection = ui.highlighted_text(frame)
+  @runs = frame.runs().flat_map(row => row)
+}
+
+pub fn Driver.color_of(self, text: Str) -> Color? {
+  @runs.first_where(run => run.text.contains(text))?.style.color
 }
 
 pub fn Driver.outline(self) -> Text { written(@state.map.debate) }

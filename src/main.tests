@@ -97,6 +97,30 @@ test "a file that someone edits while it's open is left as they wrote it" with s
   })
 }
 
+test "an earlier version that someone puts back counts as their change" with scenarios {
+  scenarios.run(main, autostart: false, () => {
+    original = samples.parse("Ship").to_json()
+    write_file("map.json", original)
+    process = start()
+    process.type_text("aWait\r")
+    expect becomes_true(1s, () => saved_outline() == "Ship\n  Wait")
+    write_file("map.json", original)
+    process.type_text("nMine\rq")
+    expect process.wait_for_exit(1s) == 1 and read_file("map.json") == original
+  })
+}
+
+test "a file that's removed while it's open is written again at the next change" with scenarios {
+  scenarios.run(main, autostart: false, () => {
+    write_file("map.json", samples.parse("Ship").to_json())
+    process = start()
+    main_host().edit_disk(disk => disk.files.retain((name, _) => not name.ends_with("map.json")))
+    expect read_file("map.json") is none
+    process.type_text("aWait\rq")
+    expect process.wait_for_exit(1s) == 0 and saved_outline() == "Ship\n  Wait"
+  })
+}
+
 test "an undo and a redo are saved like any other change" with scenarios {
   scenarios.run(main, autostart: false, () => {
     process = start()
@@ -146,6 +170,24 @@ test "a save that fails halfway isn't mistaken for someone else's change" with s
   })
 }
 
+test "a save that fails halfway is still known as ours after the next one fails" with scenarios {
+  scenarios.run(main, autostart: false, () => {
+    process = start()
+    main_host().edit_disk(disk => disk.syncs_before_failure = 1)
+    press(process, "nShip\r", "Not saved")
+    main_host().edit_disk(disk => {
+      disk.syncs_before_failure = none
+      disk.free_bytes = 0
+    })
+
+    press(process, "aWait\r", "#2 Wait")
+    expect not becomes_true(1s, () => saved_outline() != "Ship")
+    main_host().edit_disk(disk => disk.free_bytes = 1_000_000)
+    process.type_text("q")
+    expect process.wait_for_exit(1s) == 0 and saved_outline() == "Ship\n  Wait"
+  })
+}
+
 test "a damaged file is refused and left alone" with scenarios {
   scenarios.run(main, autostart: false, () => {
     damaged = launch().to_json().replace(`"under": 2`, `"under": 3`)
@@ -167,6 +209,7 @@ test "it says so if there's no terminal" with scenarios {
 test "x exports the summary that --summary prints, or says why it can't" with scenarios {
   scenarios.run(main, autostart: false, () => {
     write_file("map.json", launch().to_json())
+    write_file("map.summary.md", "An earlier summary")
     printed = run_command("map.json --summary")
     expect printed.exit_code == 0 and printed.stdout.contains("To rescue #1, rebut #4.")
 

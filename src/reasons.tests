@@ -35,6 +35,12 @@ test "an undecided claim is traced to its circle" {
   expect explain_circle(map, 5) is none
 }
 
+test "a circle is named by its claims' numbers, once a deletion has left a gap" {
+  var sample = parse("gone\na >3\nb >2")
+  sample.remove(0)
+  expect explain_circle(Judged.new(sample), 0) == "Nothing outside settles the circle #3 → #2 → #3."
+}
+
 test "several undecided attackers are named as undecided, and a fallen one is left out" {
   expect told("a\n  b >2\n  c >3\n  d\n    e", 0)[0]
     == "#1 is undecided because no attacker stands, but #2, #3 are undecided"

@@ -47,6 +47,15 @@ test "a claim can't add markup" {
   expect markdown(Judged.new(parse("*a* [b](c) <!--"))).contains(`\*a\* \[b\](c) \<!--`)
 }
 
+test "each character of markup is escaped, in a heading and in a list" {
+  special = each("\\", "`", "*", "_", "[", "]", "<", ">", "&", "~", "#")
+  var sample = parse("a")
+  sample.reword(0, "a{special}b")
+  page = markdown(Judged.new(sample))
+  expect page.contains("## Proposal #1 stands: a\\{special}b\n")
+  expect page.count("“a\\{special}b”") == 2
+}
+
 test "an empty map has only its totals" {
   expect markdown(Judged.new(parse(""))).ends_with("0 claims: 0 standing, 0 fallen, 0 undecided.\n")
 }
@@ -70,6 +79,10 @@ test "any summary has each proposal's reasons and rescue, and each claim once" (
   page = markdown(map)
   sections = page.split_text("\n## ").list()
   expect sections.size == proposals.size + 2
+  counts = Verdict.all.map(verdict => plain.points.count(point => marks[point.number] == verdict))
+  expect sections[0].ends_with(
+    ": {counts[0]} standing, {counts[1]} fallen, {counts[2]} undecided.\n"
+  )
 
   for at, proposal in proposals {
     (section, number) = (sections[at + 1], proposal.number)

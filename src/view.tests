@@ -89,6 +89,7 @@ test "a deletion can be undone and redone, until something else changes" {
   driver.press("U")
   expect driver.outline() == ""
   driver.press("ujdU")
+  expect driver.screen.contains("Deleted 2 claims")
   expect driver.outline() == "Ship on Friday\n  Nobody is on call" and driver.state.selected == 0
 }
 
@@ -113,6 +114,20 @@ test "the reasons follow the cursor, on a narrow screen or a wide one" {
   driver.press("j")
   expect driver.screen.contains("Why #2 falls")
   expect driver.screen.contains("We fixed them — stands because nobody has challenged it.")
+}
+
+test "the reasons name the circle behind the claim under the cursor" {
+  var driver = Driver.new(parse("a >1\nb >2\nc"), (300, 24))
+  driver.press("j")
+  expect driver.screen.contains("circle #2 → #2.") and driver.screen.count("circle") == 1
+  driver.press("j")
+  expect not driver.screen.contains("circle")
+}
+
+test "each verdict has a color of its own" {
+  driver = Driver.new(parse("a\n  b\nc >3"))
+  expect driver.color_of("✗ #1") == :red and driver.color_of("✓ #2") == :green
+  expect driver.color_of("? #3") == :yellow
 }
 
 test "Tab goes to a long chain of reasons, to scroll it" {
@@ -175,6 +190,8 @@ test "a claim is found by its words or its number, even while choosing a target"
   expect driver.screen.contains("We fixed them → #4")
   driver.press("/99\r")
   expect driver.screen.contains("No claim matches “99”.") and driver.state.selected == 2
+  driver.press("/ship\r")
+  expect driver.state.selected == 0
 }
 
 test "the help fits a standard screen, and keys don't reach the map behind it" {
