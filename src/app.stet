@@ -134,8 +134,18 @@ pub fn App.start_typing(edit self, prompt: Prompt) {
 
 // Blank text leaves the prompt open.
 pub fn App.finish_typing(edit self) {
-  // An objection that's entered rescues the goal if its target had a star, and otherwise doesn't.
-  claim if old @mode is :typing(:objection) and @map.debate != old @map.debate {
+  // An objection that isn't blank is added, for as long as there are numbers left.
+  spec was = old @map.debate
+  claim if old @mode is :typing(:objection) and wording.tidy(old @typed) is some(text) {
+    if old @selected is not none and was.next_number < Int.max_value() {
+      @map.debate.size() == was.size() + 1
+        and @map.debate.claims[was.size()].text == text
+        and @map.debate.claims[was.size()].parent == old @selected
+    }
+  }
+
+  // It rescues the goal if its target had a star, and otherwise doesn't.
+  claim if old @mode is :typing(:objection) and @map.debate != was {
     if old @selected is some(target) and old @stars.highlights is some(shown) {
       verdicts.has_verdict(@map.rulings, shown.goal, :stands) == shown.targets.has(target)
     }
@@ -243,6 +253,11 @@ fn Held.outcome(self, source: Debate, target: Size) -> Debate {
 
 // Says what would happen if the held claim were placed on the target.
 fn App.preview(self, held: Held, target: Size) -> Text {
+  claim before describe_changes(present, previewed) {
+    present == @map.value
+      and if held.outcome(@map.debate, target) returns placed { previewed.debate == placed }
+  }
+
   draft = held.outcome(@map.debate, target) catch refusal { return refusal.message }
   "If you press Enter, {describe_changes(@map.value, Judged.new(draft)) else "no verdict changes"}."
 }
@@ -264,7 +279,7 @@ pub fn App.redo(edit self) {
 }
 
 pub fn App.mark_saved(edit self) {
-  claim @map.debate == old @map.debate
+  claim not @is_unsaved and @map.debate == old @map.debate
 
   @is_unsaved = false
   @save_error = none

@@ -27,6 +27,10 @@ pub fn MapFile.save(edit self, path: Path, source: Debate) {
       or seen.bytes == (old self).attempted.value
   }
 
+  claim before file_changes.Snapshot.replace_if_unchanged(_, _, written, _) {
+    written == source.to_json().bytes
+  }
+
   claim if succeeds { file_changes.Snapshot.replace_if_unchanged returned _ }
   claim never uses files except [files.read, file_changes.Snapshot.replace_if_unchanged]
 
