@@ -4,6 +4,7 @@
 - SPEC.md doesn't say what a proposal is. Here it's a claim that isn't nested under another.
 - A "single new rebuttal" is taken to be one new, unchallenged claim that attacks one existing claim. With cross-links it could attack every objection at once, and so would rescue anything.
 - "Rescue" is taken to mean that the proposal stands. Becoming undecided isn't enough.
+- Should a number stay used once its claim's addition is undone? Here it doesn't, so a summary that was exported in between can mean another claim by it.
 
 ## Rules that must always hold
 1. A claim stands exactly when all its attackers have fallen, and falls exactly when a standing claim attacks it.
@@ -17,11 +18,11 @@
 ## Other rules
 - Stars are shown for the proposal whose thread the cursor is in, whether it has fallen or is undecided. Following one into another thread pins that proposal. A pin ends when its claim is rescued or deleted.
 - If several standing claims attack one, its chain follows the one that was settled first, and names the others.
-- A claim keeps its number, and a deleted claim's number isn't used again.
+- A claim keeps its number, and a deleted claim's number isn't used again. Undoing an addition does free its number.
 - A claim is one line that isn't blank. Line breaks and control characters become spaces.
 - A claim can't be nested under itself or its replies. It can be cross-linked to any claim, even itself or its parent.
 - A moved claim goes last among its new siblings, and keeps its replies and links. Deleting a claim removes the links to it.
 - Undo reaches back to when the program was started.
-- A map's file is created at its first change. A file with an unknown field is refused, since a save would drop that field.
+- A map's file is created at its first change, and again at the next if someone has removed it. A file with an unknown field is refused, since a save would drop that field.
 - A save that fails is reported on the screen, and tried again. If it still fails at exit, as when someone else has changed the file, the map is printed and the exit code is 1.
 - An export replaces any earlier summary of the same name.

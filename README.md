@@ -37,19 +37,52 @@ Changes are saved as you make them.
 
 ## What's proved
 
-For every map:
+These hold for every map. They don't rule out a crash or an endless loop.
+
+**Verdicts**
 
 - A claim stands exactly when all its attackers have fallen, and falls exactly when one of them stands. Its attackers are the claims nested directly under it or linked to it. No standing claim attacks another.
 - A claim stands or falls only on the strength of claims that were settled before it, so a circle that nothing outside settles stays undecided.
 - Reordering siblings never changes a verdict.
-- The search for a rescue finds every claim whose rebuttal would make the proposal stand, and no others.
-- Each step in a chain of reasons names real attackers with the verdicts that it needs. For a claim that stands or falls, the steps never go in a circle.
-- A move changes that one claim's parent, and no other claim. A refused move changes nothing.
 
-The proofs don't rule out a crash or an endless loop.
+**Changes**
 
-## What's only tested
+- After any change, and in any file that's opened, the outline has each claim exactly once, under its parent. No claim is nested under itself, no link dangles, and no two claims share a number.
+- A move is refused only if it would nest a claim under itself or its replies, and then it changes nothing. Otherwise it changes that one claim's parent, and no other claim.
+- Adding, rewording and linking change just the one claim. Deleting removes exactly a claim and all that's under it, and the rest keep their numbers, their words and their attacks on each other.
+- Undo and redo each go one step, and lose no version. Undo can always reach the map that was opened.
 
-The screen and its keys, including which claim the stars are for and keeping them up to date; joining the steps into chains, and wording them; the summary; rewording, linking, deleting and undo; and reading and saving the file, including crashes, a full disk and two copies at once. That the outline has as many rows as there are claims is checked each time it's laid out.
+Which change a key makes, and the order of siblings on the screen, are only tested.
+
+**What the screen is drawn from**
+
+- After every change, undo, redo and move of the cursor, the verdicts, the outline and the stars are those of the present map.
+- The stars are for the pinned claim, or else for the cursor's proposal, unless that stands. No pin is left on a claim that has been rescued or deleted.
+- An objection that you enter makes that claim stand if its target had a star, and otherwise doesn't.
+- Enter makes the very map that a preview is worked out from. Comparing two maps finds exactly the claims whose verdicts differ.
+
+Drawing all this, wording the previews and notices, and keeping the preview in step with the cursor are only tested.
+
+**Reasons**
+
+- Each step in a chain names real attackers with the verdicts that it needs, and the chain includes them. For a claim that stands or falls, the steps never go in a circle.
+- A circle that's found is a real circle of attacks among undecided claims.
+- The summary's "Every claim" is ordered so that each claim comes once, each settled verdict follows from those above it, and undecided claims come last.
+
+The sentences, and the rest of the summary, are only tested.
+
+**Saving**
+
+- What's saved is a valid map, and reopens with the same claims, nesting, links and next number. Turning it into JSON and back, and the order of siblings, are only tested.
+- A changed map counts as unsaved until that very map has been written. That a save is then tried, soon and at exit, is only tested.
+- A save replaces a file only if it holds what the program remembers reading or writing. That it remembers rightly is only tested. Nothing but a save and an export writes to a file.
+
+## What's checked at run time
+
+That a claim's words are one printable line, and that the cursor and the target of a change are claims that exist.
+
+## How the rest is tested
+
+Generated sessions of keys are run beside a slow, plain model (src/screen.tests). After each gesture, the rows, marks, stars, totals and cursor on the screen have to match it, and so do each preview and the notice after Enter. Generated maps check each change, each sentence of a reason and whole summaries against the same model. The real program is also run on a simulated machine, with crashes, a full disk, a file that's edited behind its back, and two copies at once.
 
 The search for a rescue can take quadratic time. The slowest shape tried, one long circle, takes 0.2 s with 2,000 claims and 6 s with 10,000.
