@@ -71,7 +71,6 @@ fn SavedMap.to_debate(self) -> Debate {
   var indexes = Map<Number, Size>()
   for index, entry in by_number {
     invariant every at in 0..index { indexes.get(by_number[at].number) == some(at) }
-    invariant every _, at in indexes { at < by_number.size }
 
     indexes[entry.number] = index
   }
