@@ -47,25 +47,25 @@ fn autosave(path: Path, edit state: State) {
   state.app.mark_saved()
 }
 
-// The summary of plans/launch.json is launch.summary.md, in the working folder.
-fn summary_name(map_name: Str) -> Text {
+// Files in the working folder are named after the map: "launch" for plans/launch.json.
+fn short_name(map_name: Str) -> Str {
   (_, after_slash) = map_name.cut_last('/')
-  "{(after_slash else map_name).trim_suffix(".json")}.summary.md"
+  (after_slash else map_name).trim_suffix(".json")
 }
 
 // Returns what to tell the user.
 fn export(name: Str, map: Judged) -> Text {
-  io.save("./{name}", summary.markdown(map)) catch e { return "Can't export: {e}" }
-  "Exported to {name}."
+  io.save("./{name}.summary.md", summary.markdown(map)) catch e { return "Can't export: {e}" }
+  "Exported to {name}.summary.md."
 }
 
 // Takes over the terminal, runs the view until it ends, and then puts the terminal back.
-fn run_on_screen(path: Path, export_name: Str, edit state: State) -> ui.Ending {
+fn run_on_screen(path: Path, name: Str, edit state: State) -> ui.Ending {
   (ending, received) = terminal.full_screen(time_to_stop, screen => with ScreenIo = screen.io() {
     ui.run(edit state, (edit draft, edit provider) => with ui.View = edit provider {
       view.show(edit draft.app)
       if replace(edit draft.app.wants_export, false) {
-        draft.app.notice = export(export_name, draft.app.map.value)
+        draft.app.notice = export(name, draft.app.map.value)
       }
 
       if draft.app.is_unsaved and ui.every("save", save_interval) { autosave(path, edit draft) }
@@ -97,7 +97,7 @@ fn main() -> u8 {
   }
 
   var state = State { app: App.new(opened), file }
-  exit_code: u8 = match run_on_screen(path, summary_name(options.file.text()), edit state) {
+  exit_code: u8 = match run_on_screen(path, short_name(options.file.text()), edit state) {
     :quit => 0
     :interrupted => 130  // as a shell reports Ctrl-C
   } catch e {

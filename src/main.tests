@@ -229,8 +229,8 @@ test "a missing map has no summary" with scenarios {
   })
 }
 
-expect summary_name("plans/launch.json") == "launch.summary.md"
-expect summary_name("a.summary.md") == "a.summary.md.summary.md"
+expect short_name("plans/launch.json") == "launch"
+expect short_name("a.summary.md") == "a.summary.md"
 
 test "Alt-D edits the prompt, and isn't read as Esc and a deletion" with scenarios {
   scenarios.run(main, autostart: false, () => {
