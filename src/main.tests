@@ -1,4 +1,5 @@
 // These tests run the real main on a simulated machine.
+import file_details
 import extra/tui
 import server/scenarios {
   HostProcess, becomes_true, main_host, read_file, run_command, start_command, write_file,
@@ -220,6 +221,23 @@ test "x exports the summary that --summary prints, or says why it can't" with sc
     expect read_file("map.summary.md") == printed.stdout
     process.signal(:kill)
   })
+}
+
+test "an export never replaces the map, even if that's a link to the summary's name"
+    with Env = FakeEnv { vars: Map(), arguments: ["map.json"] },
+      Fs, Disk, FileInfo, FileControl = FakeDisk.new(),
+      Log = FakeLog.new(),
+      Signals = FakeSignals.new(),
+      Stdin = FakeStdin { input: [], stays_open: true },
+      Stdout, Console = FakeStdout.new(),
+      Terminal = FakeTerminal.new() {
+  run_as_written()  // If a key were lost, the program would rightly keep running.
+  io.save("map.summary.md", launch().to_json())
+  file_details.make_symlink("map.summary.md", "map.json")
+  Stdin.after(1s, "x")
+  Stdin.after(2s, "q")
+  expect main() == 0 and io.read_text("map.json") == launch().to_json()
+  expect Stdout.out.contains("Can't export")
 }
 
 test "a missing map has no summary" with scenarios {
