@@ -54,8 +54,10 @@ fn short_name(map_name: Str) -> Str {
 }
 
 // Returns what to tell the user.
-fn export(name: Str, map: Judged) -> Text {
-  io.save("./{name}.summary.md", summary.markdown(map)) catch e { return "Can't export: {e}" }
+fn export(map_path: Path, name: Str, map: Judged) -> Text {
+  path: Path = "./{name}.summary.md"
+  if io.is_same_file(path, map_path) { return "Can't export: {name}.summary.md is the map itself." }
+  io.save(path, summary.markdown(map))
   "Exported to {name}.summary.md."
 }
 
@@ -65,7 +67,7 @@ fn run_on_screen(path: Path, name: Str, edit state: State) -> ui.Ending {
     ui.run(edit state, (edit draft, edit provider) => with ui.View = edit provider {
       view.show(edit draft.app)
       if replace(edit draft.app.wants_export, false) {
-        draft.app.notice = export(name, draft.app.map.value)
+        draft.app.notice = export(path, name, draft.app.map.value) catch e { "Can't export: {e}" }
       }
 
       if draft.app.is_unsaved and ui.every("save", save_interval) { autosave(path, edit draft) }

@@ -237,7 +237,10 @@ test "an export never replaces the map, even if that's a link to the summary's n
   Stdin.after(1s, "x")
   Stdin.after(2s, "q")
   expect main() == 0 and io.read_text("map.json") == launch().to_json()
-  expect Stdout.out.contains("Can't export")
+
+  // The output moves the cursor in place of a space.
+  expect "Can't export: map.summary.md is the map itself.".words()
+    .all(word => Stdout.out.contains(word))
 }
 
 test "a missing map has no summary" with scenarios {
