@@ -98,6 +98,18 @@ test "a file that someone edits while it's open is left as they wrote it" with s
   })
 }
 
+test "work that can't be saved outlives a terminal that's closed" with scenarios {
+  scenarios.run(main, autostart: false, () => {
+    process = start()
+    write_file("map.json", samples.parse("Theirs").to_json())
+    press(process, "nMine\r", "Not saved")
+    process.close_output()
+    process.signal(:hup)
+    expect process.wait_for_exit(1s) == 141  // The simulated output closes as a pipe does.
+    expect read_file("map.1.unsaved.json") == samples.parse("Mine").to_json()
+  })
+}
+
 test "an earlier version that someone puts back counts as their change" with scenarios {
   scenarios.run(main, autostart: false, () => {
     original = samples.parse("Ship").to_json()
