@@ -110,6 +110,48 @@ test "work that can't be saved outlives a terminal that's closed" with scenarios
   })
 }
 
+type Obstacle = changed_file | forbidden_file | missing_folder
+
+test "however a save fails and the program ends, the work is in a new file" with scenarios {
+  obstacle = each(Obstacle.all)
+  ending = each("q", "Ctrl-C", "end of input", "SIGTERM", "SIGHUP")
+  scenarios.run(main, autostart: false, () => {
+    write_file("map.1.unsaved.json", "An earlier copy")
+    name = if obstacle is :missing_folder { "gone/map.json" } else { "map.json" }
+    process = start_command(name, has_terminal: true)
+    press(process, "", "Map of Objections")
+    if obstacle is :changed_file { write_file(name, "Theirs") }
+    if obstacle is :forbidden_file { main_host().edit_disk(disk => disk.denied = ["map.json"]) }
+    press(process, "nShip\raWait\r", "Not saved")
+    match ending {
+      "q" => process.type_text("q")
+      "Ctrl-C" => process.type_text("\x03")
+      "end of input" => process.close_input()
+      "SIGTERM" => process.signal(:term)
+      else => process.signal(:hup)
+    }
+
+    expect process.wait_for_exit(1s) == match ending {
+      "SIGTERM" => 143
+      "SIGHUP" => 129
+      else => 1
+    }
+
+    expect read_file("map.2.unsaved.json") == samples.parse("Ship\n  Wait").to_json()
+    expect read_file("map.1.unsaved.json") == "An earlier copy"
+    expect process.stderr().contains("map.2.unsaved.json")
+  })
+}
+
+test "a map that can't be written anywhere is still printed" with scenarios {
+  scenarios.run(main, autostart: false, () => {
+    process = start()
+    main_host().edit_disk(disk => disk.free_bytes = 0)
+    process.type_text("nShip\rq")
+    expect process.wait_for_exit(1s) == 1 and process.stdout().contains(`"text": "Ship"`)
+  })
+}
+
 test "an earlier version that someone puts back counts as their change" with scenarios {
   scenarios.run(main, autostart: false, () => {
     original = samples.parse("Ship").to_json()
