@@ -24,5 +24,5 @@
 - A moved claim goes last among its new siblings, and keeps its replies and links. Deleting a claim removes the links to it.
 - Undo reaches back to when the program was started.
 - A map's file is created at its first change, and again at the next if someone has removed it. A file with an unknown field is refused, since a save would drop that field.
-- A save that fails is reported on the screen, and tried again. If it still fails at exit, as when someone else has changed the file, the map is printed and the exit code is 1.
+- A save that fails is reported on the screen, and tried again. If it still fails at exit, as when someone else has changed the file, the map is copied to NAME.1.unsaved.json in the working folder, or the next free number, and printed. The exit code is 1, unless a signal ended the program.
 - An export replaces any earlier summary of the same name.

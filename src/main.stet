@@ -7,6 +7,7 @@ import screen_io { ScreenIo }
 import terminal
 import extra/term_ui as ui
 import ./app { App }
+import ./debate { Debate }
 import ./judged { Judged }
 import ./map_file { MapFile }
 import ./summary
@@ -23,8 +24,9 @@ Options is cli.Cli { file as "FILE" }
 // Only `autosave` decides that the map has been saved.
 claim never uses App.mark_saved except [autosave]
 
-// Nothing writes to a file but a save, which checks it first, and an export.
-claim never uses files except [files.read, MapFile.save, export]
+// Nothing writes to a file but a save, which checks it first, a copy under a new name, and an
+// export.
+claim never uses files except [files.read, MapFile.save, map_file.save_copy, export]
 
 // How long the program has to finish after a signal such as SIGTERM.
 const time_to_stop = 5s
@@ -79,6 +81,16 @@ fn run_on_screen(path: Path, name: Str, edit state: State) -> ui.Ending {
   ending
 }
 
+// Keeps a map that can't be saved. The copy comes first, since the terminal may have been closed.
+fn salvage(name: Str, source: Debate) {
+  outcome = ("a copy of the map is in " + map_file.save_copy(name, source)) catch e {
+    "can't write a copy of the map: {e}"
+  }
+
+  Console.print(source.to_json())
+  io.print_error("objections: {outcome}")
+}
+
 fn main() -> u8 {
   options = cli.read<Options>("objections") catch e { return cli.report(e) }
   path = options.file.path()
@@ -98,8 +110,9 @@ fn main() -> u8 {
     return 0
   }
 
+  name = short_name(options.file.text())
   var state = State { app: App.new(opened), file }
-  exit_code: u8 = match run_on_screen(path, short_name(options.file.text()), edit state) {
+  exit_code: u8 = match run_on_screen(path, name, edit state) {
     :quit => 0
     :interrupted => 130  // as a shell reports Ctrl-C
   } catch e {
@@ -108,7 +121,7 @@ fn main() -> u8 {
 
   if state.app.is_unsaved {
     state.file.save(path, state.app.map.debate) catch e {
-      Console.print(state.app.map.debate.to_json())
+      salvage(name, state.app.map.debate)
       return io.report(1, "objections: can't save the map, so it's printed above: {e}")
     }
   }

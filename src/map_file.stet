@@ -44,3 +44,20 @@ pub fn MapFile.save(edit self, path: Path, source: Debate) {
   found.replace_if_unchanged(path, contents)
   @known = @attempted
 }
+
+// Writes a map that couldn't be saved to a new file in the working folder, and returns its name.
+pub fn save_copy(name: Str, source: Debate) -> Text {
+  // It never replaces a file.
+  claim never uses files except [io.save_new]
+
+  contents = source.to_json()
+  var number = 0
+  loop {
+    number += 1
+    io.save_new("./{name}.{number}.unsaved.json", contents) catch io.Error { reason: :exists, .. } {
+      continue
+    }
+
+    return "{name}.{number}.unsaved.json"
+  }
+}
