@@ -8,6 +8,10 @@ import sys
 import time
 
 SIZE = int(sys.argv[1]) if len(sys.argv) > 1 else 2000  # It has to be even.
+HALF = SIZE // 2
+
+# With 2,000 claims, quadratic work takes about a second, and cubic work takes minutes.
+MAX_SECONDS = 30 * max(SIZE / 2000, 1) ** 2
 
 
 def summarize(name, parent_of, links_of=lambda number: []):
@@ -19,7 +23,8 @@ def summarize(name, parent_of, links_of=lambda number: []):
         json.dump({"next_number": SIZE + 1, "claims": claims}, file)
 
     start = time.monotonic()
-    page = subprocess.check_output([os.environ["PROGRAM"], f"{name}.json", "--summary"], encoding="utf-8")
+    command = [os.environ["PROGRAM"], f"{name}.json", "--summary"]
+    page = subprocess.check_output(command, encoding="utf-8", timeout=MAX_SECONDS)
     print(f"{name}: {time.monotonic() - start:.2f} s")
     assert page.split("## Every claim")[1].count("\n- ") == SIZE
     return page
@@ -33,6 +38,14 @@ assert f"{SIZE - 1} standing, 1 fallen" in page and "No single rebuttal" in page
 
 page = summarize("circle", lambda n: n - 1, lambda n: [SIZE] if n == 1 else [])
 assert f"{SIZE} undecided" in page and f"circle #{SIZE} → #{SIZE - 1} →" in page
+
+# Half the claims are proposals. One objection attacks them all, and the rest attack its one reply.
+page = summarize(
+    "shared",
+    lambda n: None if n <= HALF else 1 if n == HALF + 1 else min(n - 1, HALF + 2),
+    lambda n: list(range(2, HALF + 1)) if n == HALF + 1 else [],
+)
+assert page.count(f", rebut #{HALF + 1}.") == HALF
 
 random.seed(1)
 summarize("tangle", lambda n: random.randrange(1, n), lambda n: [random.randint(1, SIZE)] if n % 5 == 0 else [])
