@@ -49,3 +49,20 @@ assert page.count(f", rebut #{HALF + 1}.") == HALF
 
 random.seed(1)
 summarize("tangle", lambda n: random.randrange(1, n), lambda n: [random.randint(1, SIZE)] if n % 5 == 0 else [])
+
+# The time limit holds whatever lies behind a shared objection. An unchallenged claim fells its
+# reply, so that each proposal's chain is short, and the time goes to the search.
+TOP = HALF + 4
+for name, parent_of, links_of in [
+    ("chain", lambda n: n - 1, lambda n: []),
+    ("circle", lambda n: n - 1, lambda n: [SIZE] if n == TOP + 1 else []),
+    ("tree", lambda n: random.randrange(TOP, n), lambda n: []),
+    ("tangle", lambda n: random.randrange(TOP, n), lambda n: random.sample(range(TOP, SIZE), 3)),
+]:
+    top = {HALF + 1: 1, HALF + 2: HALF + 1, HALF + 3: HALF + 2, TOP: HALF + 2}
+    page = summarize(
+        f"shared-{name}",
+        lambda n: parent_of(n) if n > TOP else top.get(n),
+        lambda n: links_of(n) if n > TOP else list(range(2, HALF + 1)) if n == HALF + 1 else [],
+    )
+    assert page.count("To rescue") == HALF
