@@ -85,4 +85,4 @@ That a claim's words are one printable line, and that the cursor and the target 
 
 Generated sessions of keys are run beside a slow, plain model (src/screen.tests). After each gesture, the rows, marks, stars, totals and cursor on the screen have to match it, and so do each preview and the notice after Enter. Generated maps check each change, each sentence of a reason and whole summaries against the same model. The real program is also run on a simulated machine, with crashes, a full disk, a file that's edited behind its back, and two copies at once.
 
-The search for a rescue can take quadratic time. The slowest shape tried, one long circle, takes 0.2 s with 2,000 claims and 6 s with 10,000.
+The search for a rescue can take quadratic time, for one proposal or for all of them. The slowest shapes in test/large.py take about 0.2 s with 2,000 claims and 6 s with 10,000.

@@ -6,9 +6,6 @@ import ./judged { Judged }
 import ./verdicts { Ruling, has_verdict, is_correct, judge }
 
 // Returns each claim that a new, unchallenged claim could attack to make the goal stand.
-//
-// With cross-links, a rebuttal that helps along one path can hurt along another, so each candidate
-// is tried by judging the whole map again.
 pub fn targets(map: Judged, goal: Size) -> List<Size> {
   require goal < map.rulings.size, map.verdict(goal) is not :stands
 
@@ -17,7 +14,54 @@ pub fn targets(map: Judged, goal: Size) -> List<Size> {
     predicts(map.graph, target, goal, result.has(target))
   }
 
-  candidates(map, goal).filter(target => would_stand(map.graph, target, goal))
+  targets_of_each(map, [goal])[0]
+}
+
+// Returns the `targets` of each goal.
+//
+// With cross-links, a rebuttal that helps along one path can hurt along another, so each candidate
+// is tried by judging the whole map again. That one trial serves all the goals.
+pub fn targets_of_each(map: Judged, goals: [Size]) -> List<List<Size>> {
+  require goals.all(goal => goal < map.rulings.size and map.verdict(goal) is not :stands)
+
+  claim result.size == goals.size
+  claim every at in 0..goals.size {
+    lists_targets(map.graph, goals[at], map.rulings.size, result[at])
+  }
+
+  var worth_trying = Set<Size>()
+  for done, goal in goals {
+    invariant every at in 0..done {
+      every target in 0..map.rulings.size {
+        worth_trying.has(target) or predicts(map.graph, target, goals[at], false)
+      }
+    }
+
+    worth_trying.extend(candidates(map, goal))
+  }
+
+  var found = List.filled(goals.size, List<Size>())
+  for target in 0..map.rulings.size {
+    invariant every at in 0..goals.size { lists_targets(map.graph, goals[at], target, found[at]) }
+
+    if not worth_trying.has(target) { continue }
+    for done, stands in would_stand(map.graph, target, goals) {
+      invariant every at in 0..done { lists_targets(map.graph, goals[at], target + 1, found[at]) }
+      invariant every at in done..goals.size {
+        lists_targets(map.graph, goals[at], target, found[at])
+      }
+
+      if stands { found[done].push(target) }
+    }
+  }
+
+  found
+}
+
+// `found` has just those of the first `count` claims whose rebuttal would make the goal stand.
+pub spec fn lists_targets(attacks: Graph, goal: Int, count: Int, found: [Size]) -> Bool {
+  (every target in found { target < count })
+    and every target in 0..count { predicts(attacks, target, goal, found.has(target)) }
 }
 
 // Puts a goal's `targets` into a sentence.
@@ -66,13 +110,20 @@ fn candidates(map: Judged, goal: Size) -> List<Size> {
   found
 }
 
-fn would_stand(attacks: Graph, target: Size, goal: Size) -> Bool {
-  claim predicts(attacks, target, goal, result)
+// Returns whether each goal would stand after a rebuttal of the target.
+fn would_stand(attacks: Graph, target: Size, goals: [Size]) -> List<Bool> {
+  claim result.size == goals.size
+  claim every at in 0..goals.size { predicts(attacks, target, goals[at], result[at]) }
 
   extended = attacks.with_rebuttal(target)
   rulings = judge(extended)
-  proof one_trial_is_enough(attacks, target, extended, rulings, goal)
-  rulings[goal].verdict is :stands
+  prove every goal in goals {
+    predicts(attacks, target, goal, has_verdict(rulings, goal, :stands))
+  } by {
+    one_trial_is_enough(attacks, target, extended, rulings, goal)
+  }
+
+  goals.map(goal => rulings[goal].verdict is :stands)
 }
 
 // Entering an objection rescues the goal exactly when it's aimed at one of the goal's `targets`.

@@ -12,11 +12,23 @@ pub fn markdown(map: Judged) -> Text {
   rows = Outline.new(map.debate).rows
   if rows.is_empty() { return page }
 
-  for row in rows {
-    if row.depth == 0 { page.add(proposal_section(map, row.index)) }
+  proposals = rows.filter(row => row.depth == 0).map(row => row.index)
+  advice = advice_by_goal(map, proposals.filter(index => map.verdict(index) is not :stands))
+  for index in proposals {
+    page.add(proposal_section(map, index))
+    if advice.get(index) is some(sentence) { page.add("\n{sentence}\n") }
   }
 
   page + all_claims_section(map, rows.map(row => row.index))
+}
+
+fn advice_by_goal(map: Judged, goals: [Size]) -> Map<Size, Text> {
+  var advice = Map<Size, Text>()
+  for at, found in rescue.targets_of_each(map, goals) {
+    advice[goals[at]] = rescue.advice(map, goals[at], found)
+  }
+
+  advice
 }
 
 fn proposal_section(map: Judged, index: Size) -> Text {
@@ -24,10 +36,6 @@ fn proposal_section(map: Judged, index: Size) -> Text {
   for link in reasons.chain(map, index) { section.add(reason_line(map, link)) }
 
   if reasons.explain_circle(map, index) is some(circle) { section.add("\n{circle}\n") }
-  if map.verdict(index) is not :stands {
-    section.add("\n{rescue.advice(map, index, rescue.targets(map, index))}\n")
-  }
-
   section
 }
 
