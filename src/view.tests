@@ -194,6 +194,19 @@ test "a claim is found by its words or its number, even while choosing a target"
   expect driver.state.selected == 0
 }
 
+test "words are found in any case or spelling of an accent, and +1 isn't a claim's number" {
+  (text, query) = each(
+    ("ΚΟΣΤΟΣ", "ΚΟΣ"),
+    ("Straße", "STRASSE"),
+    ("cafe\u{301}", "café"),
+    ("café", "CAFE\u{301}"),
+    ("Ann gave it +1", "+1"),
+  )
+  var driver = Driver.new(parse("a\n  {text}"))
+  driver.press("/{query}\r")
+  expect driver.state.selected == 1
+}
+
 test "the help fits a standard screen, and keys don't reach the map behind it" {
   var driver = Driver.new(launch())
   driver.press("?d")
