@@ -172,8 +172,8 @@ pub fn App.finish_typing(edit self) {
 // Goes to the claim with this number, or else to the next one that has these words.
 fn App.search(edit self, query: Str) {
   index = @selected else return
-  words = unicode.lower(query)
-  by_number = if query.trim_prefix("#").to_int() is some(number) {
+  words = unicode.name_key(query)
+  by_number = if query.trim_prefix("#").parse_digits(10) is some(number) {
     @map.debate.find(number)
   } else {
     none
@@ -181,7 +181,7 @@ fn App.search(edit self, query: Str) {
 
   found = by_number else @outline.next_where(
     index,
-    other => unicode.lower(@map.debate.claims[other].text).contains(words),
+    other => unicode.name_key(@map.debate.claims[other].text).contains(words),
   )
   if found is some(next) { @select(next) } else { @notice = "No claim matches “{query}”." }
 }
