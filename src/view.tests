@@ -194,6 +194,14 @@ test "a claim is found by its words or its number, even while choosing a target"
   expect driver.state.selected == 0
 }
 
+test "a search that finds nothing doesn't hide the preview, or outlast the next search" {
+  var driver = Driver.new(launch())
+  driver.press("jjl/#4\r/zzz\r")
+  expect driver.screen.contains("If you press Enter, #1 stands, #4 falls.")
+  driver.press("/on call\r")
+  expect not driver.screen.contains("No claim matches")
+}
+
 test "words are found in any case or spelling of an accent, and +1 isn't a claim's number" {
   (text, query) = each(
     ("ΚΟΣΤΟΣ", "ΚΟΣ"),
