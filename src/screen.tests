@@ -17,14 +17,18 @@ type Gesture =
   | delete
   | promote
   | reorder(Direction)
-  | move(u8, Ending)
-  | link(u8, Ending)
+  | move(u8, Detour?, Ending)
+  | link(u8, Detour?, Ending)
+  | detour(Detour)
   | undo
   | redo
   | pin
   | unpin
   | next_star
   | reopen
+
+// These work even while a claim is held, and leave the cursor where it was.
+type Detour = miss | miss_and_find | cancel_search | help | away_and_back
 
 type Ending = enter | escape
 
@@ -98,17 +102,18 @@ fn Trial.perform(edit self, gesture: Gesture) {
       next.map.reorder(cursor, direction)
       @change(if direction is :up { "K" } else { "J" }, next)
     }
-    (:move(choice, ending), some(cursor)) => {
+    (:move(choice, detour, ending), some(cursor)) => {
       target = rows[choice % rows.size]
-      @hold("m", target)
+      @hold("m", target, detour)
       if next.map.move(cursor, target) { @place(next, ending) } else { @refuse(ending) }
     }
-    (:link(choice, ending), some(cursor)) => {
+    (:link(choice, detour, ending), some(cursor)) => {
       target = rows[choice % rows.size]
-      @hold("l", target)
+      @hold("l", target, detour)
       next.map.toggle_link(cursor, target)
       @place(next, ending)
     }
+    (:detour(detour), some(cursor)) => @take_detour(detour, cursor)
     (:pin, some(cursor)) => {
       @driver.press("g")
       if @now.map.verdicts()[cursor] is not :stands { @pin = cursor }
@@ -130,6 +135,23 @@ fn Trial.cursor_row(self) -> Size {
 fn Trial.go(edit self, number: Size) {
   @driver.press("/#{number}\r")
   @now.cursor = number
+  expect not @driver.screen.contains("No claim matches")
+}
+
+fn Trial.take_detour(edit self, detour: Detour, cursor: Size) {
+  match detour {
+    :miss | :miss_and_find => {
+      @driver.press("/zzz\r")
+      expect @driver.screen.contains("No claim matches “zzz”.")
+      if detour is :miss_and_find { @go(cursor) }
+    }
+    :cancel_search => @driver.press("/zzz\x1b")
+    :help => @driver.press("??")
+    :away_and_back => {
+      @driver.press("kjj")
+      @go(cursor)
+    }
+  }
 }
 
 fn Trial.go_to_star(edit self) {
@@ -144,10 +166,11 @@ fn Trial.go_to_star(edit self) {
 }
 
 // Picks up the claim under the cursor, and goes to the target.
-fn Trial.hold(edit self, key: Str, target: Size) {
+fn Trial.hold(edit self, key: Str, target: Size, detour: Detour?) {
   @driver.press(key)
   @held = @now.cursor
   @go(target)
+  if detour is some(taken) { @take_detour(taken, target) }
   @expect_screen()
 }
 
@@ -300,6 +323,7 @@ test "the screen agrees with the model through a long session" (seed: u64) {
   for _ in 0..150 {
     choice = u8(rng.below(256))
     direction: Direction = if rng.below(2) == 0 { :up } else { :down }
+    detour = Detour.all[rng.below(Detour.all.size)]
     growth: Gesture = if trial.now.map.points.size < 10 { :object } else { :delete }
     gestures: List<Gesture> = [
       :go(choice),
@@ -313,12 +337,13 @@ test "the screen agrees with the model through a long session" (seed: u64) {
       :delete,
       :promote,
       :reorder(direction),
-      :move(choice, :enter),
-      :move(choice, :enter),
-      :move(choice, :escape),
-      :link(choice, :enter),
-      :link(choice, :enter),
-      :link(choice, :escape),
+      :move(choice, none, :enter),
+      :move(choice, detour, :enter),
+      :move(choice, none, :escape),
+      :link(choice, none, :enter),
+      :link(choice, detour, :enter),
+      :link(choice, detour, :escape),
+      :detour(detour),
       :undo,
       :undo,
       :undo,
