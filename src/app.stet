@@ -81,7 +81,7 @@ pub fn App.select(edit self, index: Size) {
   require index < @map.debate.size()
 
   if @selected == some(index) { return }
-  @notice = if @held is some(held) { @preview(held, index) } else { "" }
+  @notice.clear()
   @stars = @stars.updated(@map.value, @outline.value, index)
   @selected = index
 }
@@ -183,7 +183,8 @@ fn App.search(edit self, query: Str) {
     index,
     other => unicode.name_key(@map.debate.claims[other].text).contains(words),
   )
-  if found is some(next) { @select(next) } else { @notice = "No claim matches “{query}”." }
+  @notice = if found is none { "No claim matches “{query}”." } else { "" }
+  if found is some(next) { @select(next) }
 }
 
 pub fn App.reorder(edit self, direction: Direction) {
@@ -205,11 +206,8 @@ pub fn App.delete(edit self) {
 }
 
 pub fn App.hold(edit self, purpose: Purpose) {
-  held = Held { index: @selected else return, purpose }
-  @held = held
-
-  // A claim can be linked to itself, so the cursor is already on a target.
-  @notice = if purpose is :link { @preview(held, held.index) } else { "" }
+  @held = Held { index: @selected else return, purpose }
+  @notice.clear()
 }
 
 // Lets go of the held claim with nothing changed, and puts the cursor back on it.
@@ -249,6 +247,16 @@ fn Held.outcome(self, source: Debate, target: Size) -> Debate {
   var draft = copy source
   @apply(edit draft, target)
   draft
+}
+
+// Says what the last key did, and what Enter would do with a held claim.
+pub fn App.status(self) -> Text {
+  (some(held), some(target)) = (@held, @selected) else return @notice
+
+  // A claim can be linked to itself, but a move has no target until the cursor leaves it.
+  if held.purpose is :move and target == held.index { return @notice }
+  preview = @preview(held, target)
+  if @notice.is_empty() { preview } else { "{@notice} {preview}" }
 }
 
 // Says what would happen if the held claim were placed on the target.

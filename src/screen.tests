@@ -230,7 +230,7 @@ fn Trial.goal(self) -> Size? {
 }
 
 fn Trial.expect_notice(self, ending: Str) {
-  notice = @driver.state.notice
+  notice = @driver.state.status()
   expect notice.ends_with(ending) and @driver.screen.contains(notice.first_bytes(150))
 }
 

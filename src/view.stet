@@ -38,7 +38,7 @@ pub fn show(edit state: App) {
   })
 
   advice_line(state)
-  ui.label(state.notice, style: Style { bold: true })
+  ui.label(state.status(), style: Style { bold: true })
   if state.save_error is some(reason) {
     ui.text("Not saved: {reason}", style: Style { color: :red, bold: true })
   }
