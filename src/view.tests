@@ -137,6 +137,13 @@ test "Tab goes to a long chain of reasons, to scroll it" {
   expect driver.screen.contains("the end — stands") and driver.state.selected == 0
 }
 
+test "after a deletion, the next claim's reasons start at the top" {
+  var driver = Driver.new(parse("a\nb\n  c >1" + "\n    d\n      e".repeat(10)))
+  driver.press("\t\x1b[F")
+  driver.press("d")
+  expect driver.screen.contains("#2 b — falls because")
+}
+
 test "following the highlight rescues the proposal" {
   var driver = Driver.new(launch())
   expect driver.screen.contains("#4 Nobody is on call ★ rebut to rescue #1")
