@@ -35,3 +35,13 @@ pub fn Driver.color_of(self, text: Str) -> Color? {
 }
 
 pub fn Driver.outline(self) -> Text { written(@state.map.debate) }
+
+pub fn Driver.cursor_label(self) -> Text {
+  @state.map.debate.label(@state.selected else panic("the map is empty"))
+}
+
+// On a narrow screen, returns the lines below the title of the reasons.
+pub fn Driver.reasons(self) -> List<Text> {
+  (_, some(panel)) = @screen.cut_text("╭ Why") else panic("no reasons are shown")
+  panel.lines()[1..].map(line => "{line}")
+}

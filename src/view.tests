@@ -144,6 +144,19 @@ test "after a deletion, the next claim's reasons start at the top" {
   expect driver.screen.contains("#2 b — falls because")
 }
 
+test "however the cursor comes to another claim, its reasons start at the top" {
+  gestures = ["j", "k", "d", "u", "U", "r", "/#3\r"]
+  var driver = Driver.new(parse("a\nb\nc\n  d >1 >2" + "\n    e\n      f".repeat(10)))
+  for gesture in [each(gestures), each(gestures)] {
+    was = driver.cursor_label()
+    driver.press("\t\x1b[F")
+    driver.press(gesture)
+    if driver.cursor_label() != was {
+      expect driver.reasons()[0].contains(" {driver.cursor_label()} ")
+    }
+  }
+}
+
 test "following the highlight rescues the proposal" {
   var driver = Driver.new(launch())
   expect driver.screen.contains("#4 Nobody is on call ★ rebut to rescue #1")
