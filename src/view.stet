@@ -139,7 +139,7 @@ fn reasons_panel(state: App, width: ui.Length, height: ui.Length) {
   chain = reasons.chain(map, selected)
   ui.panel("Why {map.finding(selected)}", width: width, height: height, () => {
     // The list is named after the claim, so that each claim's reasons start at the top.
-    ui.scroll_list("reasons {selected}", chain.size, at => ui.row(() => {
+    ui.scroll_list("reasons {map.debate.label(selected)}", chain.size, at => ui.row(() => {
       badge(state, chain[at])
       var runs: List<Run> = [
         Run { text: map.debate.claims[chain[at]].text },
