@@ -202,6 +202,17 @@ test "a pin ends when its claim is rescued, and the stars go back to the proposa
   expect driver.screen.contains("✗ #2 b") and not driver.screen.contains("rescue")
 }
 
+// Each of a long exchange's objections has a star.
+fn exchange(objections: Size) -> Debate {
+  parse(List.filled_by(2 * objections, depth => "{"  ".repeat(depth)}a").join("\n"))
+}
+
+test "a pin is shown even beside a long list of stars" {
+  var driver = Driver.new(exchange(10))
+  driver.press("g")
+  expect driver.screen.contains("(Pinned until Esc.)")
+}
+
 test "a claim is found by its words or its number, even while choosing a target" {
   var driver = Driver.new(launch())
   driver.press("/FIXED\r")
