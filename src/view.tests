@@ -207,10 +207,11 @@ fn exchange(objections: Size) -> Debate {
   parse(List.filled_by(2 * objections, depth => "{"  ".repeat(depth)}a").join("\n"))
 }
 
-test "a pin is shown even beside a long list of stars" {
-  var driver = Driver.new(exchange(10))
+test "a pin is shown with its goal, at any width and beside any number of stars" {
+  var driver = Driver.new(exchange(each(1..=30)), (each(40, 60, 80, 110, 160), 24))
   driver.press("g")
-  expect driver.screen.contains("(Pinned until Esc.)")
+  advice = driver.screen.lines().first_where(line => line.starts_with("★ To rescue #1"))
+  expect advice?.ends_with("(Pinned until Esc.)") == true
 }
 
 test "a claim is found by its words or its number, even while choosing a target" {
