@@ -1,4 +1,5 @@
 // What the screen shows.
+import unicode
 import extra/term_ui as ui
 import extra/tui { Run, Style }
 import ./app { App, Prompt }
@@ -158,7 +159,10 @@ fn reasons_panel(state: App, width: ui.Length, height: ui.Length) {
 fn advice_line(state: App) {
   found = state.stars.highlights else return ui.label("")
   pin = if state.stars.pin is none { "" } else { " (Pinned until Esc.)" }
-  ui.label("★ {rescue.advice(state.map.value, found.goal, found.targets)}{pin}", style: highlight)
+  advice = "★ {rescue.advice(state.map.value, found.goal, found.targets)}"
+  ui.with_size(height: :fixed(1), (columns, _) => {
+    ui.label(unicode.truncate(advice, max(columns - pin.size, 0)) + pin, style: highlight)
+  })
 }
 
 fn prompt_dialog(edit state: App, prompt: Prompt) {
