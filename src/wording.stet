@@ -22,3 +22,5 @@ expect tidy("  Too slow ") == "Too slow"
 expect tidy("two\nlines\x1b[2J") == "two lines [2J"
 expect tidy("遅すぎる") == "遅すぎる"
 expect tidy(" \t\n") is none
+expect tidy(each("\u{200b}", "\u{feff} \u{2060}", "\u{ad}", "\u{3164}")) is none
+expect tidy("می\u{200c}شود ❤\u{fe0f}") == "می\u{200c}شود ❤\u{fe0f}"
