@@ -15,6 +15,8 @@ pub fn tidy(typed: Str) -> Wording? {
     line.push_char(if char.is_unsafe_to_print() { ' ' } else { char })
   }
 
+  // This isn't part of Wording's rule, so that a map that was saved with such a claim still opens.
+  if line.chars.all(char => char.is_space() or unicode.is_default_ignorable(char)) { return none }
   Wording.of(unicode.trim(line))
 }
 
