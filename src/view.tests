@@ -3,6 +3,11 @@ import ./debate { Debate }
 import ./driver { Driver }
 import ./samples { launch, parse }
 
+// Each of a long exchange's objections has a star.
+fn exchange(objections: Size) -> Debate {
+  parse(List.filled_by(2 * objections, depth => "{"  ".repeat(depth)}a").join("\n"))
+}
+
 test "an empty map says how to begin, and has nothing to attack" {
   var driver = Driver.new(Debate.new())
   driver.press("ae")
@@ -137,6 +142,21 @@ test "Tab goes to a long chain of reasons, to scroll it" {
   expect driver.screen.contains("the end — stands") and driver.state.selected == 0
 }
 
+test "paging down reaches every claim of a long map, and every one of its reasons" {
+  (focus, margin) = each(("", "↳ "), ("\t", "│"))
+  var driver = Driver.new(exchange(150), (80, 60))
+  driver.press(focus)
+  var seen = ""
+  while not seen.ends_with(driver.screen) {
+    seen.add(driver.screen)
+    driver.press("\x1b[6~")
+  }
+
+  for number in 2..=300 {
+    expect seen.contains("{margin}{if number % 2 == 0 { "✓" } else { "✗" }} #{number} a")
+  }
+}
+
 test "after a deletion, the next claim's reasons start at the top" {
   var driver = Driver.new(parse("a\nb\n  c >1" + "\n    d\n      e".repeat(10)))
   driver.press("\t\x1b[F")
@@ -200,11 +220,6 @@ test "a pin ends when its claim is rescued, and the stars go back to the proposa
   // The claim falls again, but it's no longer the goal.
   driver.press("u")
   expect driver.screen.contains("✗ #2 b") and not driver.screen.contains("rescue")
-}
-
-// Each of a long exchange's objections has a star.
-fn exchange(objections: Size) -> Debate {
-  parse(List.filled_by(2 * objections, depth => "{"  ".repeat(depth)}a").join("\n"))
 }
 
 test "a pin is shown with its goal, at any width and beside any number of stars" {
