@@ -29,6 +29,15 @@ test "a claim is reworded from its present text" {
   expect driver.screen.contains("#2 The tests are flaky again")
 }
 
+test "each prompt names the claim that it's about, once a deletion has left a gap" {
+  (key, title) =
+    each(("a", "Objection to #4"), ("e", "Reword #4"), ("m", "Move #4"), ("l", "Link #4"))
+  var driver = Driver.new(launch())
+  driver.press("jdj{key}")
+  (_, some(below)) = driver.screen.cut_text(title) else panic("there's no {title}")
+  if key == "a" { expect below.lines()[1].contains("Nobody is on call") }
+}
+
 test "blank text and Esc add nothing" {
   var driver = Driver.new(parse("a"))
   driver.press("a  \r")
@@ -239,6 +248,14 @@ test "a claim is found by its words or its number, even while choosing a target"
   expect driver.screen.contains("No claim matches “99”.") and driver.state.selected == 2
   driver.press("/ship\r")
   expect driver.state.selected == 0
+}
+
+test "searching again visits each match in turn" {
+  var driver = Driver.new(parse("cost\n  time\n  cost\ncost"))
+  for label in ["#3", "#4", "#1"] {
+    driver.press("/cost\r")
+    expect driver.cursor_label() == label
+  }
 }
 
 test "a search that finds nothing doesn't hide the preview, or outlast the next search" {
