@@ -264,6 +264,15 @@ pub fn Debate.reorder(edit self, index: Size, direction: Direction) {
     @order[at] == (old @order)[at] or @claims[(old @order)[at]].parent == @claims[index].parent
   }
 
+  // It changes places with the nearest sibling on that side.
+  claim every from in 0..@size() {
+    every to in 0..@size() {
+      if (old @order)[from] == index and is_next_sibling(old self, from, to, direction) {
+        @order[to] == index and @order[from] == (old @order)[to]
+      }
+    }
+  }
+
   parent = @claims[index].parent
   at = @order.find(index) else panic("every claim has a place in the order")
   neighbor = match direction {
@@ -274,6 +283,21 @@ pub fn Debate.reorder(edit self, index: Size, direction: Direction) {
   }
 
   if neighbor is some(place) { @order.swap(at, place) }
+}
+
+// `from` and `to` are places in the order.
+spec fn is_next_sibling(source: Debate, from: Int, to: Int, direction: Direction) -> Bool {
+  (if direction is :up { to < from } else { from < to })
+    and are_siblings(source, from, to)
+    and every between in min(from, to) + 1..max(from, to) {
+      not are_siblings(source, from, between)
+    }
+}
+
+spec fn are_siblings(source: Debate, first: Int, second: Int) -> Bool {
+  0 <= first < source.order.size
+    and 0 <= second < source.order.size
+    and source.claims[source.order[first]].parent == source.claims[source.order[second]].parent
 }
 
 // Removes a claim, all that's nested under it, and the cross-links to those. The claims that are

@@ -38,7 +38,7 @@ type State { app: App, file: MapFile }
 fn autosave(path: Path, edit state: State) {
   // A map counts as saved only once that very map has been written.
   claim before App.mark_saved(saved) {
-    last MapFile.save(_, _, source) returned _ and source == saved.map.debate
+    last MapFile.save(_, path, source) returned _ and source == saved.map.debate
   }
 
   state.file.save(path, state.app.map.debate) catch e {

@@ -31,7 +31,10 @@ pub fn MapFile.save(edit self, path: Path, source: Debate) {
     written == source.to_json().bytes
   }
 
-  claim if succeeds { file_changes.Snapshot.replace_if_unchanged returned _ }
+  claim if succeeds {
+    file_changes.Snapshot.replace_if_unchanged(path: path) returned _
+  }
+
   claim never uses files except [files.read, file_changes.Snapshot.replace_if_unchanged]
 
   found = file_changes.snapshot(path)
