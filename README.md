@@ -17,7 +17,7 @@ A full-screen terminal program that works out which claims in a debate stand (âœ
     tmp/main examples/database.json            # opens the example above
     tmp/main examples/database.json --summary  # prints its summary, as Markdown
 
-Changes are saved as you make them.
+Changes are saved as you make them. If that fails, the screen says so, and at exit your work goes to NAME.1.unsaved.json in the working folder, which opens like any map.
 
 | Keys | What they do |
 |-|-|
@@ -50,6 +50,7 @@ These hold for every map. They don't rule out a crash or an endless loop.
 - After any change, and in any file that's opened, the outline has each claim exactly once, under its parent. No claim is nested under itself, no link dangles, and no two claims share a number.
 - A move is refused only if it would nest a claim under itself or its replies, and then it changes nothing. Otherwise it changes that one claim's parent, and no other claim.
 - Adding, rewording and linking change just the one claim. Deleting removes exactly a claim and all that's under it, and the rest keep their numbers, their words and their attacks on each other.
+- Reordering swaps a claim with its nearest sibling on that side, if it has one.
 - Undo and redo each go one step, and lose no version. Undo can always reach the map that was opened.
 
 Which change a key makes, and the order of siblings on the screen, are only tested.
@@ -61,12 +62,12 @@ Which change a key makes, and the order of siblings on the screen, are only test
 - An objection that you enter makes that claim stand if its target had a star, and otherwise doesn't.
 - Enter makes the very map that a preview is worked out from. Comparing two maps finds exactly the claims whose verdicts differ.
 
-Drawing all this, wording the previews and notices, and keeping the preview in step with the cursor are only tested.
+Drawing all this, wording the previews and notices, and previewing the target that the cursor is on are only tested.
 
 **Reasons**
 
 - Each step in a chain names real attackers with the verdicts that it needs, and the chain includes them. For a claim that stands or falls, the steps never go in a circle.
-- A circle that's found is a real circle of attacks among undecided claims.
+- A circle that's found is a real circle of attacks among undecided claims. That it's the one behind this claim is only tested.
 - The summary's "Every claim" is ordered so that each claim comes once, each settled verdict follows from those above it, and undecided claims come last.
 
 The sentences, and the rest of the summary, are only tested.
@@ -74,8 +75,9 @@ The sentences, and the rest of the summary, are only tested.
 **Saving**
 
 - What's saved is a valid map, and reopens with the same claims, nesting, links and next number. Turning it into JSON and back, and the order of siblings, are only tested.
-- A changed map counts as unsaved until that very map has been written. That a save is then tried, soon and at exit, is only tested.
-- A save replaces a file only if it holds what the program remembers reading or writing. That it remembers rightly is only tested. Nothing but a save and an export writes to a file.
+- A changed map counts as unsaved until that very map has been written to its file. That a save is then tried, soon and at exit, is only tested.
+- A save replaces a file only if, when it looks, that holds what the program remembers reading or writing. That it remembers rightly is only tested. Two copies of this program take turns, but an editor's write in the instant after that look can be lost.
+- Nothing else writes to a file but an export, and the copy of an unsaved map, which only creates a new one. That an export spares the map, and that the copy is made, are only tested.
 
 ## What's checked at run time
 
@@ -83,6 +85,6 @@ That a claim's words are one printable line, and that the cursor and the target 
 
 ## How the rest is tested
 
-Generated sessions of keys are run beside a slow, plain model (src/screen.tests). After each gesture, the rows, marks, stars, totals and cursor on the screen have to match it, and so do each preview and the notice after Enter. Generated maps check each change, each sentence of a reason and whole summaries against the same model. The real program is also run on a simulated machine, with crashes, a full disk, a file that's edited behind its back, and two copies at once.
+Generated sessions of keys are run beside a slow, plain model (src/screen.tests). After each gesture, the rows, marks, stars, totals and cursor on the screen have to match it, and so do each preview and the notice after Enter. Generated maps check each change, each sentence of a reason and whole summaries against the same model. The real program is also run on a simulated machine, with crashes, a full disk, a file that's edited behind its back, and two copies at once. Scripts in test/ run the built program on large maps, and on maps behind links.
 
-The search for a rescue can take quadratic time, for one proposal or for all of them. The slowest shapes in test/large.py take about 0.2 s with 2,000 claims and 6 s with 10,000.
+The search for a rescue can take quadratic time, for one proposal or for all of them. The slowest shapes in test/large.py take about 0.2 s with 2,000 claims and 4 s with 10,000. The screen waits for it after each change.
