@@ -8,7 +8,7 @@ import sockets { FakeSignals }
 import system { FakeDisk, FakeEnv, FakeLog, FakeStdin, FakeStdout }
 import unix { FakeTerminal }
 import ./debate { Debate }
-import ./samples { launch, written }
+import ./samples { database_json, launch, written }
 
 fn screen(process: HostProcess) -> Text {
   var pane = tui.Pane.new(80, 24, 0)
@@ -22,10 +22,15 @@ fn press(process: HostProcess, keys: Str, expected: Str) {
   expect becomes_true(2s, () => screen(process).contains(expected))
 }
 
-fn start() -> HostProcess {
-  process = start_command("map.json", has_terminal: true)
+fn start(name: Str = "map.json") -> HostProcess {
+  process = start_command(name, has_terminal: true)
   press(process, "", "Map of Objections")
   process
+}
+
+fn quit(process: HostProcess) {
+  process.type_text("q")
+  expect process.wait_for_exit(1s) == 0
 }
 
 fn saved_outline() -> Text? {
@@ -189,6 +194,36 @@ test "an undo and a redo are saved like any other change" with scenarios {
     }
 
     process.signal(:kill)
+  })
+}
+
+test "numbers that were undone are still used when the map is reopened" with scenarios {
+  scenarios.run(main, autostart: false, () => {
+    write_file("database.json", database_json)
+    original = run_command("database.json --summary").stdout
+    first = start("database.json")
+    press(first, "nOne\rnTwo\r", "#14 Two")
+    press(first, "uu", "Undone.")
+    quit(first)
+    expect original.contains("12 claims")
+      and run_command("database.json --summary").stdout == original
+
+    second = start("database.json")
+    press(second, "nThree\r", "#15 Three")
+    quit(second)
+  })
+}
+
+test "a new map's first number stays used, though undo has left it empty" with scenarios {
+  scenarios.run(main, autostart: false, () => {
+    first = start()
+    first.type_text("nShip\ru")
+    quit(first)
+
+    second = start()
+    press(second, "", "The map is empty")
+    press(second, "nWait\r", "#2 Wait")
+    quit(second)
   })
 }
 

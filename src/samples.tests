@@ -43,6 +43,9 @@ pub fn launch() -> Debate {
     """)
 }
 
+// The example that README.md shows, which has 12 claims.
+pub const database_json: [u8] = embed "../examples/database.json"
+
 // A generated change. Each number picks one of the claims that exist by then.
 pub type Step =
   | propose

@@ -1,7 +1,7 @@
 // These tests give examples of what the keys do. screen.tests tries generated sessions.
 import ./debate { Debate }
 import ./driver { Driver }
-import ./samples { launch, parse }
+import ./samples { database_json, launch, parse }
 
 // Each of a long exchange's objections has a star.
 fn exchange(objections: Size) -> Debate {
@@ -105,6 +105,15 @@ test "a deletion can be undone and redone, until something else changes" {
   driver.press("ujdU")
   expect driver.screen.contains("Deleted 2 claims")
   expect driver.outline() == "Ship on Friday\n  Nobody is on call" and driver.state.selected == 0
+}
+
+test "a claim that's redone keeps its number, and one that's undone doesn't free it" {
+  var driver = Driver.new(Debate.from_json(database_json))
+  driver.press("/#4\raChecksums catch drift\ruU")
+  expect driver.screen.contains("#13 Checksums catch drift")
+  driver.press("duu/#7\raShe leaves in March\r")
+  expect driver.screen.contains("#14 She leaves in March")
+  expect driver.state.map.debate.find(13) is none
 }
 
 test "any keys leave the cursor on a claim, and can all be undone" (choices: List<u8>) {
