@@ -52,6 +52,12 @@ pub type App {
     oldest(@past, @map.debate) == oldest(old @past, old @map.debate)
   }
 
+  // The next free number never goes back, and a Debate's numbers are all below it. So no number is
+  // given twice. The exceptions do as they're told, and the methods that call them answer for it.
+  claim every method except [change, change_selected, show] {
+    @map.debate.next_number >= old @map.debate.next_number
+  }
+
 spec fn oldest(past: [Version], present: Debate) -> Debate {
   if past.is_empty() { present } else { past[0].debate.value }
 }
@@ -142,6 +148,12 @@ pub fn App.finish_typing(edit self) {
         and @map.debate.claims[was.size()].text == text
         and @map.debate.claims[was.size()].parent == old @selected
     }
+  }
+
+  // A new claim takes the next free number, and the others keep theirs.
+  claim every index in 0..@map.debate.size() {
+    @map.debate.claims[index].number
+      == if index < was.size() { was.claims[index].number } else { was.next_number }
   }
 
   // It rescues the goal if its target had a star, and otherwise doesn't.

@@ -60,13 +60,13 @@ fn Trial.perform(edit self, gesture: Gesture) {
     }
     (:undo, _) => if @past.pop() is some(earlier) {
       @future.push(@now)
-      @arrive("u", earlier)
+      @return_to("u", earlier)
     } else {
       @driver.press("u")
     }
     (:redo, _) => if @future.pop() is some(later) {
       @past.push(@now)
-      @arrive("U", later)
+      @return_to("U", later)
     } else {
       @driver.press("U")
     }
@@ -196,6 +196,12 @@ fn Trial.change(edit self, keys: Str, next: Snapshot) {
   @past.push(@now)
   @future.clear()
   @arrive(keys, next)
+}
+
+// A number stays used, whatever is undone.
+fn Trial.return_to(edit self, keys: Str, take version: Snapshot) {
+  version.map.next_number = @now.map.next_number
+  @arrive(keys, version)
 }
 
 fn Trial.arrive(edit self, keys: Str, next: Snapshot) {
