@@ -51,7 +51,8 @@ These hold for every map. They don't rule out a crash or an endless loop.
 - A move is refused only if it would nest a claim under itself or its replies, and then it changes nothing. Otherwise it changes that one claim's parent, and no other claim.
 - Adding, rewording and linking change just the one claim. Deleting removes exactly a claim and all that's under it, and the rest keep their numbers, their words and their attacks on each other.
 - Reordering swaps a claim with its nearest sibling on that side, if it has one.
-- Undo and redo each go one step, and lose no version. Undo can always reach the map that was opened.
+- Undo and redo each go one step, and lose no version's claims, numbers, words, nesting, links or order. Undo can always reach those of the map that was opened.
+- A new claim takes the next free number, which is above every claim's and never goes back, whatever is undone, redone or deleted.
 
 Which change a key makes, and the order of siblings on the screen, are only tested.
 

@@ -1,6 +1,6 @@
 // The state of the interface, and what the user can do to it. It knows nothing of keys or files.
 import unicode
-import ./debate { Debate, Direction }
+import ./debate { Claim, Debate, Direction }
 import ./judged { Judged }
 import ./outline { Outline }
 import ./stars { Stars }
@@ -58,15 +58,22 @@ pub type App {
     @map.debate.next_number >= old @map.debate.next_number
   }
 
-spec fn oldest(past: [Version], present: Debate) -> Debate {
-  if past.is_empty() { present } else { past[0].debate.value }
+// What undo and redo bring back, which is all of a debate but its next free number.
+spec data Contents { claims: List<Frozen<Claim>>, order: List<Size> }
+
+spec fn contents(source: Debate) -> Contents {
+  Contents { claims: source.claims, order: source.order }
+}
+
+spec fn oldest(past: [Version], present: Debate) -> Contents {
+  contents(if past.is_empty() { present } else { past[0].debate.value })
 }
 
 // Every version that undo and redo can reach, oldest first. The map is the one at `past.size`.
-spec fn App.history(self) -> [Debate] {
-  @past.map(version => version.debate.value)
-    + [@map.debate]
-    + @future.reversed().map(version => version.debate.value)
+spec fn App.history(self) -> [Contents] {
+  @past.map(version => contents(version.debate.value))
+    + [contents(@map.debate)]
+    + @future.reversed().map(version => contents(version.debate.value))
 }
 
 pub fn App.new(take source: Debate) -> App {
@@ -287,7 +294,7 @@ pub fn App.undo(edit self) {
 
   version = @past.pop() else return
   @future.push(@version())
-  @show(version.debate.value, version.selected, "Undone.")
+  @show(version.restored(@map.debate), version.selected, "Undone.")
 }
 
 pub fn App.redo(edit self) {
@@ -295,7 +302,7 @@ pub fn App.redo(edit self) {
 
   version = @future.pop() else return
   @past.push(@version())
-  @show(version.debate.value, version.selected, "Redone.")
+  @show(version.restored(@map.debate), version.selected, "Redone.")
 }
 
 pub fn App.mark_saved(edit self) {
@@ -307,6 +314,13 @@ pub fn App.mark_saved(edit self) {
 
 fn App.version(self) -> Version {
   Version { debate: Frozen.of(@map.debate), selected: @selected }
+}
+
+// The numbers that have been given since this version stay used.
+fn Version.restored(self, present: Debate) -> Debate {
+  var source = copy @debate.value
+  source.use_numbers_below(present.next_number)
+  source
 }
 
 // Every new change to the debate goes through here. `action` returns the claim to select afterward.

@@ -167,6 +167,14 @@ pub fn Debate.add(edit self, take text: Wording, parent: Size?) -> Size {
   index
 }
 
+// Counts every number below this one as used, so that `add` won't give it.
+pub fn Debate.use_numbers_below(edit self, number: Number) {
+  claim @claims == old @claims and @order == old @order
+  claim @next_number == max(old @next_number, number)
+
+  @next_number = max(@next_number, number)
+}
+
 // Nothing differs but the claim with this index.
 pub spec fn changes_only(index: Int, before: Debate, after: Debate) -> Bool {
   after.order == before.order

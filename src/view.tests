@@ -127,8 +127,10 @@ test "any keys leave the cursor on a claim, and can all be undone" (choices: Lis
     expect if driver.state.selected is some(index) { index < size } else { size == 0 }
   }
 
+  var expected = launch()
+  expected.use_numbers_below(driver.state.map.debate.next_number)
   for _ in choices { driver.state.undo() }
-  expect driver.state.map.debate == launch()
+  expect driver.state.map.debate == expected
 }
 
 test "the reasons follow the cursor, on a narrow screen or a wide one" {
