@@ -312,6 +312,82 @@ test "x exports the summary that --summary prints, or says why it can't" with sc
   })
 }
 
+const question = "Replace database.summary.md?"
+const exported = "Exported to database.summary.md."
+
+fn summary_file() -> Text {
+  read_file("database.summary.md") else panic("there's no summary")
+}
+
+test "an export doesn't ask about this run's last one, or about the same text" with scenarios {
+  scenarios.run(main, autostart: false, () => {
+    write_file("database.json", database_json)
+    first = start("database.json")
+    press(first, "x", exported)
+    press(first, "/#4\raChecksums catch drift\r", "Added.")
+    press(first, "x", exported)
+    expect summary_file().contains("Proposal #1 stands")
+    quit(first)
+
+    second = start("database.json")
+    press(second, "x", exported)
+    quit(second)
+  })
+}
+
+test "an export asks before it replaces a summary that someone has edited" with scenarios {
+  scenarios.run(main, autostart: false, () => {
+    write_file("database.json", database_json)
+    process = start("database.json")
+    press(process, "x", exported)
+    plain = summary_file()
+    edited = plain + "Decision: go ahead in May.\n"
+    write_file("database.summary.md", edited)
+
+    press(process, "x", question)
+    press(process, "d", "Nothing was exported.")
+    expect summary_file() == edited and screen(process).contains("#1 Move the orders service")
+
+    press(process, "x", question)
+    press(process, "y", exported)
+    expect summary_file() == plain
+
+    press(process, "nShip\r", "Added.")
+    press(process, "x", exported)
+    expect summary_file().contains("13 claims")
+    quit(process)
+  })
+}
+
+test "an export asks about an earlier run's summary, and Ctrl-C leaves it alone" with scenarios {
+  scenarios.run(main, autostart: false, () => {
+    write_file("database.json", database_json)
+    first = start("database.json")
+    press(first, "x", exported)
+    quit(first)
+
+    second = start("database.json")
+    press(second, "nShip\rx", question)
+    second.type_text("\x03")
+    expect second.wait_for_exit(1s) == 130 and summary_file().contains("12 claims")
+    expect run_command("database.json --summary").stdout.contains("13 claims")
+  })
+}
+
+test "an export asks about the summary of another map with the same name" with scenarios {
+  scenarios.run(main, autostart: false, () => {
+    write_file("a/database.json", database_json)
+    write_file("b/database.json", launch().to_json())
+    (first, second) = (start("a/database.json"), start("b/database.json"))
+    press(first, "x", exported)
+    press(second, "x", question)
+    press(second, "n", "Nothing was exported.")
+    expect summary_file().contains("12 claims")
+    quit(first)
+    quit(second)
+  })
+}
+
 test "an export never replaces the map, even if that's a link to the summary's name"
     with Env = FakeEnv { vars: Map(), arguments: ["map.json"] },
       Fs, Disk, FileInfo, FileControl = FakeDisk.new(),
