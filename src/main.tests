@@ -2,7 +2,8 @@
 import file_details
 import extra/tui
 import server/scenarios {
-  HostProcess, becomes_true, main_host, read_file, run_command, start_command, write_file,
+  HostProcess, becomes_true, main_host, read_file, read_file_bytes, remove_file, run_command,
+  start_command, wait, write_file,
 }
 import sockets { FakeSignals }
 import system { FakeDisk, FakeEnv, FakeLog, FakeStdin, FakeStdout }
@@ -385,6 +386,70 @@ test "an export asks about the summary of another map with the same name" with s
     expect summary_file().contains("12 claims")
     quit(first)
     quit(second)
+  })
+}
+
+// The map has one claim. With few wordings, the same summary often comes up again.
+type Letter = a | b | c
+
+// What someone else does to the summary.
+type Meddling = remove | empty | add_line | garble | export(Letter)
+
+// What happens before one press of x, and the answer if it asks.
+data Round { reopens: Bool, wording: Letter, meddling: Meddling?, says_yes: Bool }
+
+fn summary_of(wording: Letter) -> List<u8> {
+  summary.markdown(Judged.new(samples.parse(wording.name))).into_bytes()
+}
+
+fn meddle(meddling: Meddling) {
+  name = "database.summary.md"
+  match meddling {
+    :remove => remove_file(name)
+    :empty => write_file(name, "")
+    :add_line => write_file(name, concat([read_file_bytes(name) else [], "\n"]))
+    :garble => write_file(name, [0xff])
+    :export(wording) => write_file(name, summary_of(wording))
+  }
+}
+
+test "without a yes, an export replaces only this run's last one or the same text" (
+  rounds: List<Round>,
+) with scenarios {
+  scenarios.run(main, autostart: false, () => {
+    write_file("database.json", samples.parse("a").to_json())
+    var process = start("database.json"), last_export: List<u8>? = none
+    for round in rounds.first_items(8) {
+      if round.reopens {
+        quit(process)
+        (process, last_export) = (start("database.json"), none)
+      }
+
+      if round.meddling is some(meddling) { meddle(meddling) }
+      found = read_file_bytes("database.summary.md")
+      page = summary_of(round.wording)
+      asks = found is not none and found != last_export and found != page
+
+      process.type_text("e\x7f{round.wording.name}\rx")
+      wait(100ms)
+      expect screen(process).contains(question) == asks
+      if asks {
+        expect read_file_bytes("database.summary.md") == found
+        expect not screen(process).contains(exported)
+        process.type_text(if round.says_yes { "y" } else { "n" })
+      }
+
+      if asks and not round.says_yes {
+        press(process, "", "Nothing was exported.")
+        expect read_file_bytes("database.summary.md") == found
+      } else {
+        press(process, "", exported)
+        expect read_file_bytes("database.summary.md") == page
+        last_export = page
+      }
+    }
+
+    quit(process)
   })
 }
 
