@@ -35,6 +35,8 @@ Changes are saved as you make them. If that fails, the screen says so, and at ex
 | `x` | Export the summary of NAME.json to NAME.summary.md, in the working folder |
 | `?`, `q` | Help, quit |
 
+`x` asks before it replaces a file, unless that holds exactly what this run last exported or what would be written now. Only `y` says yes, and it replaces whatever the file holds by then. An editor's write in the instant after the check can still be lost, and the check can't see changes that an editor hasn't saved yet.
+
 ## What's proved
 
 These hold for every map. They don't rule out a crash or an endless loop.
@@ -78,7 +80,8 @@ The sentences, and the rest of the summary, are only tested.
 - What's saved is a valid map, and reopens with the same claims, nesting, links and next number. Turning it into JSON and back, and the order of siblings, are only tested.
 - A changed map counts as unsaved until that very map has been written to its file. That a save is then tried, soon and at exit, is only tested.
 - A save replaces a file only if, when it looks, that holds what the program remembers reading or writing. That it remembers rightly is only tested. Two copies of this program take turns, but an editor's write in the instant after that look can be lost.
-- Nothing else writes to a file but an export, and the copy of an unsaved map, which only creates a new one. That an export spares the map, and that the copy is made, are only tested.
+- Unless it's confirmed, an export replaces a file only if, when it looks, that holds the same text or the last that the program remembers exporting. Only an answer of yes confirms an export, and only one. That `y` alone is a yes, that the question is asked just when it should be, and that an export spares the map are only tested.
+- Nothing else writes to a file but the copy of an unsaved map, which only creates a new one. That the copy is made, and its name, are only tested.
 
 ## What's checked at run time
 

@@ -7,7 +7,10 @@ import ./stars { Stars }
 import ./verdicts
 import ./wording
 
-pub type Mode = browsing | typing(Prompt) | help
+pub type Mode = browsing | typing(Prompt) | help | confirming_export(file_name: Text)
+
+// `confirmed` means that the user has agreed to replace the file, whatever it holds.
+pub type ExportRequest = unconfirmed | confirmed
 
 // What the text that's being typed is for.
 pub type Prompt = proposal | objection | rewording | search
@@ -34,7 +37,7 @@ pub type App {
   // Why the last save failed. Unlike a notice, it stays until a save works.
   pub save_error: Text? = none,
   // A request to main, which has the files.
-  pub wants_export: Bool = false,
+  pub readonly export_request: ExportRequest? = none,
   past: List<Version> = [],
   future: List<Version> = [],
 }
@@ -56,6 +59,11 @@ pub type App {
   // given twice. The exceptions do as they're told, and the methods that call them answer for it.
   claim every method except [change, change_selected, show] {
     @map.debate.next_number >= old @map.debate.next_number
+  }
+
+  // Only an answer to the question can confirm an export.
+  claim every method except [answer_export] {
+    if @export_request is some(:confirmed) { old @export_request is some(:confirmed) }
   }
 
 // What undo and redo bring back, which is all of a debate but its next free number.
@@ -133,6 +141,26 @@ fn App.set_pin(edit self, pin: debate.Number?) {
 pub fn App.open_help(edit self) { @mode = :help }
 
 pub fn App.close_dialog(edit self) { @mode = :browsing }
+
+pub fn App.request_export(edit self) { @export_request = :unconfirmed }
+
+pub fn App.take_export_request(edit self) -> ExportRequest? {
+  claim result == old @export_request and @export_request is none
+
+  @export_request.take()
+}
+
+pub fn App.ask_before_export(edit self, file_name: Str) {
+  @mode = :confirming_export(file_name)
+  @notice.clear()
+}
+
+pub fn App.answer_export(edit self, is_yes: Bool) {
+  claim if not is_yes { @export_request == old @export_request }
+
+  @mode = :browsing
+  if is_yes { @export_request = :confirmed } else { @notice = "Nothing was exported." }
+}
 
 pub fn App.start_typing(edit self, prompt: Prompt) {
   if @selected is none and prompt is not :proposal { return }

@@ -34,7 +34,7 @@ pub fn browse(edit state: App) {
   if ui.is_pressed(:char('r'), help: "go to ★") { state.go_to_highlight() }
   if ui.is_pressed(:char('g')) { state.pin_goal() }
   if ui.is_pressed(:escape) { state.unpin_goal() }
-  if ui.is_pressed(:char('x'), help: "export") { state.wants_export = true }
+  if ui.is_pressed(:char('x'), help: "export") { state.request_export() }
   if ui.is_pressed(:char('u')) { state.undo() }
   if ui.is_pressed(:char('U')) { state.redo() }
   navigate(edit state)
@@ -44,6 +44,15 @@ pub fn choose_target(edit state: App) {
   if ui.is_pressed(:enter, help: "choose") { state.place() }
   if ui.is_pressed(:escape, help: "cancel") { state.release() }
   navigate(edit state)
+}
+
+// This takes every key and paste but Ctrl-C, so that none does its usual job as well.
+pub fn confirm_export(edit state: App) {
+  ui.intercept_keys(event => {
+    if event is :key(:char('c'), :ctrl) { return false }
+    state.answer_export(event is :key(:char('y'), :plain))
+    true
+  })
 }
 
 fn navigate(edit state: App) {

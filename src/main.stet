@@ -11,6 +11,7 @@ import ./debate { Debate }
 import ./judged { Judged }
 import ./map_file { MapFile }
 import ./summary
+import ./summary_file { SummaryFile }
 import ./view
 
 // Maps a debate, and works out which claims stand. The map is saved in FILE as it changes.
@@ -24,15 +25,23 @@ Options is cli.Cli { file as "FILE" }
 // Only `autosave` decides that the map has been saved.
 claim never uses App.mark_saved except [autosave]
 
-// Nothing writes to a file but a save, which checks it first, a copy under a new name, and an
-// export.
-claim never uses files except [files.read, MapFile.save, map_file.save_copy, export]
+// Nothing writes to a file but a save and an export, which check it first, a copy under a new name,
+// and an export that the user has confirmed.
+claim never uses files except [
+  files.read,
+  MapFile.save,
+  SummaryFile.save_if_harmless,
+  map_file.save_copy,
+  SummaryFile.overwrite,
+]
+
+claim never uses SummaryFile.overwrite except [export_if_requested]
 
 // How long the program has to finish after a signal such as SIGTERM.
 const time_to_stop = 5s
 const save_interval = 250ms
 
-type State { app: App, file: MapFile }
+type State { app: App, file: MapFile, summary: SummaryFile = SummaryFile.new() }
 
 // The user can go on working after a failure, and the save is tried again.
 fn autosave(path: Path, edit state: State) {
@@ -55,12 +64,28 @@ fn short_name(map_name: Str) -> Str {
   (after_slash else map_name).trim_suffix(".json")
 }
 
-// Returns what to tell the user.
-fn export(map_path: Path, name: Str, map: Judged) -> Text {
+fn export_if_requested(map_path: Path, name: Str, edit state: State) {
+  claim before SummaryFile.overwrite(_, _, _) { (old state).app.export_request is some(:confirmed) }
+
+  // A yes is good for one export.
+  claim state.app.export_request is none
+
+  request = state.app.take_export_request() else return
   path: Path = "./{name}.summary.md"
-  if io.is_same_file(path, map_path) { return "Can't export: {name}.summary.md is the map itself." }
-  io.save(path, summary.markdown(map))
-  "Exported to {name}.summary.md."
+  file_name = "{name}.summary.md"
+  if io.is_same_file(path, map_path) {
+    state.app.notice = "Can't export: {file_name} is the map itself."
+    return
+  }
+
+  page = summary.markdown(state.app.map.value)
+  if request is :confirmed {
+    state.summary.overwrite(path, page)
+  } else if not state.summary.save_if_harmless(path, page) {
+    return state.app.ask_before_export(file_name)
+  }
+
+  state.app.notice = "Exported to {file_name}."
 }
 
 // Takes over the terminal, runs the view until it ends, and then puts the terminal back.
@@ -68,10 +93,7 @@ fn run_on_screen(path: Path, name: Str, edit state: State) -> ui.Ending {
   (ending, received) = terminal.full_screen(time_to_stop, screen => with ScreenIo = screen.io() {
     ui.run(edit state, (edit draft, edit provider) => with ui.View = edit provider {
       view.show(edit draft.app)
-      if replace(edit draft.app.wants_export, false) {
-        draft.app.notice = export(path, name, draft.app.map.value) catch e { "Can't export: {e}" }
-      }
-
+      export_if_requested(path, name, edit draft) catch e { draft.app.notice = "Can't export: {e}" }
       if draft.app.is_unsaved and ui.every("save", save_interval) { autosave(path, edit draft) }
     })
   })

@@ -305,7 +305,8 @@ test "x exports the summary that --summary prints, or says why it can't" with sc
     expect printed.exit_code == 0 and printed.stdout.contains("To rescue #1, rebut #4.")
 
     process = start()
-    press(process, "x", "Exported to map.summary.md.")
+    press(process, "x", "Replace map.summary.md?")
+    press(process, "y", "Exported to map.summary.md.")
     main_host().edit_disk(disk => disk.free_bytes = 0)
     press(process, "x", "Can't export")
     expect read_file("map.summary.md") == printed.stdout
@@ -386,6 +387,60 @@ test "an export asks about the summary of another map with the same name" with s
     expect summary_file().contains("12 claims")
     quit(first)
     quit(second)
+  })
+}
+
+test "any key but y leaves the summary alone, and does nothing else" with scenarios {
+  key = each(
+    "q",
+    "x",
+    "j",
+    "?",
+    "Y",
+    "é",
+    "\r",
+    "\t",
+    "\x1b",
+    "\x1b[B",
+    "\x1by",
+    "\x19",
+    "\x1a",
+    "\x1b[200~y\x1b[201~",
+  )
+  scenarios.run(main, autostart: false, () => {
+    write_file("database.json", database_json)
+    write_file("database.summary.md", "Theirs")
+    process = start("database.json")
+    press(process, "g", "Pinned")
+    before = screen(process)
+    press(process, "x{key}", "Nothing was exported.")
+    expect screen(process).replace("Nothing was exported.", "") == before
+    quit(process)
+    expect summary_file() == "Theirs" and read_file_bytes("database.json") == copy database_json
+  })
+}
+
+test "an export asks about something that it can't read" with scenarios {
+  scenarios.run(main, autostart: false, () => {
+    write_file("database.summary.md/notes", "Theirs")
+    process = start("database.json")
+    press(process, "x", question)
+    press(process, "y", "Can't export")
+    expect read_file("database.summary.md/notes") == "Theirs"
+    quit(process)
+  })
+}
+
+test "a yes is good for one export, even if that fails" with scenarios {
+  scenarios.run(main, autostart: false, () => {
+    write_file("database.summary.md", "Theirs")
+    process = start("database.json")
+    main_host().edit_disk(disk => disk.free_bytes = 0)
+    press(process, "xy", "Can't export")
+    main_host().edit_disk(disk => disk.free_bytes = 1_000_000)
+    press(process, "x", question)
+    expect summary_file() == "Theirs"
+    process.signal(:kill)
   })
 }
 

@@ -50,6 +50,7 @@ pub fn show(edit state: App) {
     :browsing => {}
     :typing(prompt) => prompt_dialog(edit state, prompt)
     :help => help_dialog(edit state)
+    :confirming_export(file_name) => export_dialog(edit state, file_name)
   }
 }
 
@@ -182,6 +183,15 @@ fn prompt_dialog(edit state: App, prompt: Prompt) {
     if ui.text_input("text", edit state.typed, max_rows: 5) { state.finish_typing() }
     if ui.is_pressed(:escape) { state.close_dialog() }
     ui.label("Enter confirms, Esc cancels", style: muted, align: :right)
+  })
+}
+
+fn export_dialog(edit state: App, file_name: Str) {
+  ui.dialog("export", "Export", width: :percent(80), () => {
+    ui.text("Replace {file_name}?", style: Style { bold: true })
+    ui.text("Anything that someone has written in it would be lost.")
+    ui.text("Press y to replace it, or any other key to leave it alone.", style: muted)
+    keys.confirm_export(edit state)
   })
 }
 

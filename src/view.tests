@@ -290,6 +290,23 @@ test "words are found in any case or spelling of an accent, and +1 isn't a claim
   expect driver.state.selected == 1
 }
 
+test "the question about an export gives the whole of a long name, on a narrow screen" {
+  file_name = "{"long".repeat(20)}.summary.md"
+  var driver = Driver.new(launch(), (40, 24))
+  driver.state.ask_before_export(file_name)
+  driver.press("")
+  inside = driver.screen.lines().filter_map(line => line.split_text("│").get(2))
+  expect inside.map(line => "{line.trim()}").join("").contains(file_name)
+}
+
+test "a click neither answers the question about an export nor reaches the map behind it" {
+  var driver = Driver.new(launch())
+  driver.state.ask_before_export("launch.summary.md")
+  driver.press("")
+  driver.press("\x1b[<0;5;5M\x1b[<0;5;5m")
+  expect driver.screen.contains("Replace launch.summary.md?") and driver.state.selected == 0
+}
+
 test "the help fits a standard screen, and keys don't reach the map behind it" {
   var driver = Driver.new(launch())
   driver.press("?d")
