@@ -228,6 +228,22 @@ test "a new map's first number stays used, though undo has left it empty" with s
   })
 }
 
+test "a number that a summary gives is still used after a kill" with scenarios {
+  keys = each("nShip\rx", "nShip\rxy", "nShip\rxu")
+  scenarios.run(main, autostart: false, () => {
+    if keys.ends_with("y") { write_file("map.summary.md", "Theirs") }
+    first = start()
+    first.type_text(keys)
+    wait(100ms)
+    first.signal(:kill)
+    expect read_file("map.summary.md")?.contains("#1 stands: Ship") == true
+
+    second = start()
+    press(second, "nWait\r", "#2 Wait")
+    quit(second)
+  })
+}
+
 test "looking around neither creates a file nor rewrites one" with scenarios {
   contents: Text? = each(none, some(launch().to_json().replace("\n", "")))
   scenarios.run(main, autostart: false, () => {
