@@ -67,6 +67,9 @@ fn short_name(map_name: Str) -> Str {
 fn export_if_requested(map_path: Path, name: Str, edit state: State) {
   claim before SummaryFile.overwrite(_, _, _) { (old state).app.export_request is some(:confirmed) }
 
+  // The map goes to its file first, so that a crash can't free a number that a summary gives.
+  claim before summary.markdown(_) { if (old state).app.is_unsaved { autosave called } }
+
   // A yes is good for one export.
   claim state.app.export_request is none
 
