@@ -19,6 +19,8 @@ A full-screen terminal program that works out which claims in a debate stand (�
 
 Changes are saved as you make them. If that fails, the screen says so, and at exit your work goes to NAME.1.unsaved.json in the working folder, which opens like any map.
 
+A number stays used once it has been given, whatever you undo or delete. The map's file remembers that, so a number whose save failed, or was cut short by a crash, can be given again when you reopen that file.
+
 | Keys | What they do |
 |-|-|
 | `↑` `↓` `k` `j` | Move the cursor |
@@ -78,7 +80,7 @@ The sentences, and the rest of the summary, are only tested.
 **Saving**
 
 - What's saved is a valid map, and reopens with the same claims, nesting, links and next number. Turning it into JSON and back, and the order of siblings, are only tested.
-- A changed map counts as unsaved until that very map has been written to its file. That a save is then tried, soon and at exit, is only tested.
+- A changed map counts as unsaved until that very map has been written to its file. A save is tried before each export of it. That one is also tried soon, and at exit, is only tested.
 - A save replaces a file only if, when it looks, that holds what the program remembers reading or writing. That it remembers rightly is only tested. Two copies of this program take turns, but an editor's write in the instant after that look can be lost.
 - Unless it's confirmed, an export replaces a file only if, when it looks, that holds the same text or the last that the program remembers exporting. Only an answer of yes confirms an export, and only one. That `y` alone is a yes, that the question is asked just when it should be, and that an export spares the map are only tested.
 - Nothing else writes to a file but the copy of an unsaved map, which only creates a new one. That the copy is made, and its name, are only tested.

@@ -68,12 +68,16 @@ fn export_if_requested(map_path: Path, name: Str, edit state: State) {
   claim before SummaryFile.overwrite(_, _, _) { (old state).app.export_request is some(:confirmed) }
 
   // The map goes to its file first, so that a crash can't free a number that a summary gives.
-  claim before summary.markdown(_) { if (old state).app.is_unsaved { autosave called } }
+  claim before summary.markdown(_) {
+    if (old state).app.is_unsaved { autosave called }
+  }
 
   // A yes is good for one export.
   claim state.app.export_request is none
 
   request = state.app.take_export_request() else return
+  if state.app.is_unsaved { autosave(map_path, edit state) }
+
   path: Path = "./{name}.summary.md"
   file_name = "{name}.summary.md"
   if io.is_same_file(path, map_path) {
