@@ -40,6 +40,12 @@ pub fn Driver.cursor_label(self) -> Text {
   @state.map.debate.label(@state.selected else panic("the map is empty"))
 }
 
+// Returns the preview or the notice, which is above the line of keys.
+pub fn Driver.status_line(self) -> Text {
+  lines = @screen.lines()
+  lines[lines.size - 2]
+}
+
 // On a narrow screen, returns the lines below the title of the reasons.
 pub fn Driver.reasons(self) -> List<Text> {
   (_, some(panel)) = @screen.cut_text("╭ Why") else panic("no reasons are shown")

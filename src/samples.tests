@@ -43,6 +43,15 @@ pub fn launch() -> Debate {
     """)
 }
 
+// The first claims are proposals. The next objects to them all, and the last is another proposal.
+pub fn options(count: Size) -> Debate {
+  var built = parse(List.filled(count, "option").join("\n"))
+  objection = built.add("objection", 0) catch _ { panic("a sample is small") }
+  for target in 1..count { built.toggle_link(objection, target) }
+  _ = built.add("reply", none) catch _ { panic("a sample is small") }
+  built
+}
+
 // The example that README.md shows, which has 12 claims.
 pub const database_json: [u8] = embed "../examples/database.json"
 

@@ -1,7 +1,7 @@
 // These tests give examples of what the keys do. screen.tests tries generated sessions.
 import ./debate { Debate }
 import ./driver { Driver }
-import ./samples { database_json, launch, parse }
+import ./samples { database_json, launch, options, parse }
 
 // Each of a long exchange's objections has a star.
 fn exchange(objections: Size) -> Debate {
@@ -60,6 +60,25 @@ test "a move shows its effect before it's made" {
   expect driver.state.map.debate == launch()
   driver.press("\r")
   expect driver.screen.contains("Moved. Now #1 stands.") and driver.state.selected == 3
+}
+
+test "a preview that doesn't fit says how many more verdicts will change" {
+  start = "If you press Enter, #1 stands, #2 stands, #3 stands, #4 stands"
+  (columns, ending) = each(
+    (80, ", and 5 more."),
+    (116, ", #5 stands, #6 stands, #7 stands, and 2 more."),
+    (117, ", #5 stands, #6 stands, #7 stands, #8 stands, #9 falls."),
+  )
+  var driver = Driver.new(options(8), (columns, 24))
+  driver.press("/#10\rm/#9\r")
+  expect driver.status_line() == start + ending
+}
+
+test "a notice that doesn't fit says how many more verdicts changed" {
+  var driver = Driver.new(options(8))
+  driver.press("/#10\rm/#9\r\r")
+  expect driver.status_line()
+    == "Moved. Now #1 stands, #2 stands, #3 stands, #4 stands, #5 stands, and 4 more."
 }
 
 test "a move under the claim's own reply is refused, and Esc cancels one" {
