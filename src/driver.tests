@@ -30,6 +30,11 @@ pub fn Driver.press(edit self, typed: Str) {
   @runs = frame.runs().flat_map(row => row)
 }
 
+pub fn Driver.resize(edit self, size: (Int, Int)) {
+  @session.resize(size)
+  @press("")
+}
+
 pub fn Driver.color_of(self, text: Str) -> Color? {
   @runs.first_where(run => run.text.contains(text))?.style.color
 }
@@ -40,10 +45,11 @@ pub fn Driver.cursor_label(self) -> Text {
   @state.map.debate.label(@state.selected else panic("the map is empty"))
 }
 
-// Returns the preview or the notice, which is above the line of keys.
+// Returns the preview or the notice, which is below the panels and the list of stars.
 pub fn Driver.status_line(self) -> Text {
   lines = @screen.lines()
-  lines[lines.size - 2]
+  border = lines.find_last_where(line => line.starts_with("╰")) else panic("there's no panel")
+  lines[border + 2]
 }
 
 // On a narrow screen, returns the lines below the title of the reasons.

@@ -1,10 +1,11 @@
 // Types generated sessions into the view. After each gesture, it compares the screen with what a
 // plain model says should be there, which is worked out afresh every time.
 import random
+import unicode
 import ./debate { Debate, Direction }
 import ./driver { Driver }
 import ./plain_map { PlainMap, labels }
-import ./samples { Step, after_steps, launch }
+import ./samples { Step, after_steps, launch, options }
 import ./verdicts { Verdict }
 
 // Each number picks one of the claims that exist by then.
@@ -32,6 +33,8 @@ type Detour = miss | miss_and_find | cancel_search | help | away_and_back
 
 type Ending = enter | escape
 
+const no_match = "No claim matches “zzz”."
+
 // Claims are known here by their numbers.
 data Snapshot { map: PlainMap, cursor: Size? }
 
@@ -56,17 +59,17 @@ fn Trial.perform(edit self, gesture: Gesture) {
   match (gesture, @now.cursor) {
     (:propose, _) => {
       next.cursor = next.map.add("idea", none)
-      @change("nidea\r", next)
+      @change("nidea\r", "Added.", next)
     }
     (:undo, _) => if @past.pop() is some(earlier) {
       @future.push(@now)
-      @return_to("u", earlier)
+      @return_to("u", "Undone.", earlier)
     } else {
       @driver.press("u")
     }
     (:redo, _) => if @future.pop() is some(later) {
       @past.push(@now)
-      @return_to("U", later)
+      @return_to("U", "Redone.", later)
     } else {
       @driver.press("U")
     }
@@ -83,35 +86,41 @@ fn Trial.perform(edit self, gesture: Gesture) {
     }
     (:object, some(cursor)) => {
       next.cursor = next.map.add("no", cursor)
-      @change("ano\r", next)
+      @change("ano\r", "Added.", next)
     }
     (:reword, some(cursor)) => {
       next.map.reword(cursor, "{next.map.point(cursor).text}!")
-      @change("e!\r", next)
+      @change("e!\r", "Reworded.", next)
     }
     (:delete, some(cursor)) => {
       next.map.remove(cursor)
       next.cursor = next.map.outline().get(max(@cursor_row() - 1, 0))
-      @change("d", next)
+      count = rows.size - next.map.points.size
+      @change("d", "Deleted {count} claim{if count == 1 { "" } else { "s" }} (u undoes).", next)
     }
     (:promote, some(cursor)) => {
       _ = next.map.move(cursor, none)
-      @change("p", next)
+      @change("p", "Moved.", next)
     }
     (:reorder(direction), some(cursor)) => {
       next.map.reorder(cursor, direction)
-      @change(if direction is :up { "K" } else { "J" }, next)
+      @change(if direction is :up { "K" } else { "J" }, "Reordered.", next)
     }
     (:move(choice, detour, ending), some(cursor)) => {
       target = rows[choice % rows.size]
-      @hold("m", target, detour)
-      if next.map.move(cursor, target) { @place(next, ending) } else { @refuse(ending) }
+      notice = @hold("m", target, detour)
+      if next.map.move(cursor, target) {
+        @place(notice, "Moved.", next, ending)
+      } else {
+        @refuse(notice, ending)
+      }
     }
     (:link(choice, detour, ending), some(cursor)) => {
       target = rows[choice % rows.size]
-      @hold("l", target, detour)
+      notice = @hold("l", target, detour)
       next.map.toggle_link(cursor, target)
-      @place(next, ending)
+      done = if next.map.point(cursor).links.has(target) { "Linked." } else { "Unlinked." }
+      @place(notice, done, next, ending)
     }
     (:detour(detour), some(cursor)) => @take_detour(detour, cursor)
     (:pin, some(cursor)) => {
@@ -142,7 +151,7 @@ fn Trial.take_detour(edit self, detour: Detour, cursor: Size) {
   match detour {
     :miss | :miss_and_find => {
       @driver.press("/zzz\r")
-      expect @driver.screen.contains("No claim matches “zzz”.")
+      expect @driver.screen.contains(no_match)
       if detour is :miss_and_find { @go(cursor) }
     }
     :cancel_search => @driver.press("/zzz\x1b")
@@ -165,53 +174,58 @@ fn Trial.go_to_star(edit self) {
   @now.cursor = star
 }
 
-// Picks up the claim under the cursor, and goes to the target.
-fn Trial.hold(edit self, key: Str, target: Size, detour: Detour?) {
+// Picks up the claim under the cursor, and goes to the target. Returns what's left on the screen in
+// front of the preview.
+fn Trial.hold(edit self, key: Str, target: Size, detour: Detour?) -> Text {
   @driver.press(key)
   @held = @now.cursor
   @go(target)
   if detour is some(taken) { @take_detour(taken, target) }
   @expect_screen()
+  if detour is some(:miss) { "{no_match} " } else { "" }
 }
 
 // The preview and the notice after Enter both have to name just the verdicts that change.
-fn Trial.place(edit self, next: Snapshot, ending: Ending) {
-  changes = changed_verdicts(@now.map, next.map)
-  @expect_notice("If you press Enter, {changes else "no verdict changes"}.")
+fn Trial.place(edit self, notice: Str, done: Str, next: Snapshot, ending: Ending) {
+  match changed_verdicts(@now.map, next.map) {
+    [] => @expect_notice("{notice}If you press Enter, no verdict changes.")
+    changes => @expect_changes("{notice}If you press Enter, ", changes)
+  }
+
   @now.cursor = @held.take()
-  if ending is :enter { @change("\r", next) } else { @driver.press("\x1b") }
+  if ending is :enter { @change("\r", done, next) } else { @driver.press("\x1b") }
 }
 
-fn Trial.refuse(edit self, ending: Ending) {
+fn Trial.refuse(edit self, notice: Str, ending: Ending) {
   refusal = "A claim can't be nested under itself or its own replies. Use a cross-link."
-  if @now.cursor != @held { @expect_notice(refusal) }
+  if @now.cursor != @held { @expect_notice(notice + refusal) }
   @now.cursor = @held.take()
   @driver.press(if ending is :enter { "\r" } else { "\x1b" })
   if ending is :enter { @expect_notice(refusal) }
 }
 
 // Keys that change nothing leave nothing to undo.
-fn Trial.change(edit self, keys: Str, next: Snapshot) {
+fn Trial.change(edit self, keys: Str, done: Str, next: Snapshot) {
   if next.map == @now.map { return @driver.press(keys) }
   @past.push(@now)
   @future.clear()
-  @arrive(keys, next)
+  @arrive(keys, done, next)
 }
 
 // A number stays used, whatever is undone.
-fn Trial.return_to(edit self, keys: Str, take version: Snapshot) {
+fn Trial.return_to(edit self, keys: Str, done: Str, take version: Snapshot) {
   version.map.next_number = @now.map.next_number
-  @arrive(keys, version)
+  @arrive(keys, done, version)
 }
 
-fn Trial.arrive(edit self, keys: Str, next: Snapshot) {
+fn Trial.arrive(edit self, keys: Str, done: Str, next: Snapshot) {
   @driver.state.mark_saved()
   @driver.press(keys)
   expect @driver.state.is_unsaved
-  @expect_notice(match changed_verdicts(@now.map, next.map) {
-    some(changes) => ". Now {changes}."
-    none => ". No verdict changed."
-  })
+  match changed_verdicts(@now.map, next.map) {
+    [] => @expect_notice("{done} No verdict changed.")
+    changes => @expect_changes("{done} Now ", changes)
+  }
 
   @now = next
   if @pin is some(pinned) and (not next.map.has(pinned) or next.map.verdicts()[pinned] is :stands) {
@@ -219,14 +233,12 @@ fn Trial.arrive(edit self, keys: Str, next: Snapshot) {
   }
 }
 
-fn changed_verdicts(before: PlainMap, after: PlainMap) -> Text? {
+fn changed_verdicts(before: PlainMap, after: PlainMap) -> List<Text> {
   (was, now) = (before.verdicts(), after.verdicts())
   changed = after.outline().filter(number => before.has(number) and was[number] != now[number])
-  if changed.is_empty() { return none }
   changed
     .sorted_by(number => (after.point(number).under is not none, number))
     .map(number => "#{number} {verb(now[number])}")
-    .join(", ")
 }
 
 // The claim that the stars should be for.
@@ -235,9 +247,26 @@ fn Trial.goal(self) -> Size? {
   if @now.map.verdicts()[goal] is :stands { none } else { goal }
 }
 
-fn Trial.expect_notice(self, ending: Str) {
-  notice = @driver.state.status()
-  expect notice.ends_with(ending) and @driver.screen.contains(notice.first_bytes(150))
+fn Trial.expect_notice(self, line: Str) { expect @driver.status_line() == line }
+
+// Each way to word the line accounts for every change, and the one that lists most and fits has to
+// be shown. This tries each at the width that it needs, and at one column less.
+fn Trial.expect_changes(self, start: Str, changes: [Text]) {
+  whole = "{start}{changes.join(", ")}."
+  var wordings: List<Text> = [whole]
+  for listed in reverse 1..changes.size {
+    wordings.push("{start}{changes[..listed].join(", ")}, and {changes.size - listed} more.")
+  }
+
+  var resized = copy @driver
+  for wording in wordings {
+    for columns in [wording.char_count(), wording.char_count() - 1] {
+      resized.resize((columns, 16))
+      expect resized.status_line()
+        == (wordings.first_where(line => line.char_count() <= columns)
+          else unicode.truncate(whole, columns))
+    }
+  }
 }
 
 fn Trial.expect_screen(self) {
@@ -319,6 +348,16 @@ test "the screen agrees with the model after any gestures" (
   var trial = Trial.new(after_steps(steps.first_items(6)))
   trial.expect_screen()
   for gesture in gestures.first_items(20) { trial.perform(gesture) }
+}
+
+// Generated maps seldom change ten verdicts at once, which takes a second digit to say.
+test "a preview and a notice account for any number of changes" {
+  count = each(1..=13)
+  var trial = Trial.new(options(count))
+  trial.perform(:go(u8(count + 1)))
+  trial.perform(:move(1, each(none, some(Detour.miss)), :enter))
+  expect trial.now.map.verdicts().count(verdict => verdict is :falls) == 1
+  trial.perform(:undo)
 }
 
 // Generated lists are mostly short, but a stale star or pin can take many gestures to reach.
