@@ -19,6 +19,8 @@ A full-screen terminal program that works out which claims in a debate stand (âœ
 
 Changes are saved as you make them. If that fails, the screen says so, and at exit your work goes to NAME.1.unsaved.json in the working folder, which opens like any map.
 
+A preview, or the notice after a change, lists the verdicts that change, with proposals first. If they don't fit on its line, it ends with a count of the rest, as in "#4 stands, and 5 more."
+
 A number stays used once it has been given, whatever you undo or delete. The map's file remembers that, so a number whose save failed, or was cut short by a crash, can be given again when you reopen that file.
 
 | Keys | What they do |
@@ -67,7 +69,7 @@ Which change a key makes, and the order of siblings on the screen, are only test
 - An objection that you enter makes that claim stand if its target had a star, and otherwise doesn't.
 - Enter makes the very map that a preview is worked out from. Comparing two maps finds exactly the claims whose verdicts differ.
 
-Drawing all this, wording the previews and notices, and previewing the target that the cursor is on are only tested.
+Drawing all this, wording the previews and notices, counting the changes that don't fit in them, and previewing the target that the cursor is on are only tested.
 
 **Reasons**
 
@@ -91,6 +93,6 @@ That a claim's words are one printable line, and that the cursor and the target 
 
 ## How the rest is tested
 
-Generated sessions of keys are run beside a slow, plain model (src/screen.tests). After each gesture, the rows, marks, stars, totals and cursor on the screen have to match it, and so do each preview and the notice after Enter. Generated maps check each change, each sentence of a reason and whole summaries against the same model. The real program is also run on a simulated machine, with crashes, a full disk, a file that's edited behind its back, and two copies at once. Scripts in test/ run the built program on large maps, and on maps behind links.
+Generated sessions of keys are run beside a slow, plain model (src/screen.tests). After each gesture, the rows, marks, stars, totals and cursor on the screen have to match it, and so does each preview and notice. Those that list changes are read at every width where their wording should change. Generated maps check each change, each sentence of a reason and whole summaries against the same model. The real program is also run on a simulated machine, with crashes, a full disk, a file that's edited behind its back, and two copies at once. Scripts in test/ run the built program on large maps, and on maps behind links.
 
 The search for a rescue can take quadratic time, for one proposal or for all of them. The slowest shapes in test/large.py take about 0.2 s with 2,000 claims and 4 s with 10,000. The screen waits for it after each change.

@@ -2,6 +2,7 @@
 import unicode
 import ./debate { Claim, Debate, Direction }
 import ./judged { Judged }
+import ./notice { Notice }
 import ./outline { Outline }
 import ./stars { Stars }
 import ./verdicts
@@ -32,7 +33,7 @@ pub type App {
   pub readonly stars: Stars,
   pub typed: Text = "",
   // What the last key did.
-  pub notice: Text = "",
+  pub notice: Notice = Notice(),
   pub readonly is_unsaved: Bool = false,
   // Why the last save failed. Unlike a notice, it stays until a save works.
   pub save_error: Text? = none,
@@ -102,7 +103,7 @@ pub fn App.select(edit self, index: Size) {
   require index < @map.debate.size()
 
   if @selected == some(index) { return }
-  @notice.clear()
+  @notice = Notice()
   @stars = @stars.updated(@map.value, @outline.value, index)
   @selected = index
 }
@@ -125,7 +126,7 @@ pub fn App.go_to_highlight(edit self) {
 pub fn App.pin_goal(edit self) {
   index = @selected else return
   if @map.verdict(index) is :stands {
-    @notice = "{@map.finding(index)}, so it needs no rescue."
+    @notice = Notice("{@map.finding(index)}, so it needs no rescue.")
     return
   }
 
@@ -152,14 +153,14 @@ pub fn App.take_export_request(edit self) -> ExportRequest? {
 
 pub fn App.ask_before_export(edit self, file_name: Str) {
   @mode = :confirming_export(file_name)
-  @notice.clear()
+  @notice = Notice()
 }
 
 pub fn App.answer_export(edit self, is_yes: Bool) {
   claim if not is_yes { @export_request == old @export_request }
 
   @mode = :browsing
-  if is_yes { @export_request = :confirmed } else { @notice = "Nothing was exported." }
+  if is_yes { @export_request = :confirmed } else { @notice = Notice("Nothing was exported.") }
 }
 
 pub fn App.start_typing(edit self, prompt: Prompt) {
@@ -230,7 +231,7 @@ fn App.search(edit self, query: Str) {
     index,
     other => unicode.name_key(@map.debate.claims[other].text).contains(words),
   )
-  @notice = if found is none { "No claim matches “{query}”." } else { "" }
+  @notice = if found is none { Notice("No claim matches “{query}”.") } else { Notice() }
   if found is some(next) { @select(next) }
 }
 
@@ -254,14 +255,14 @@ pub fn App.delete(edit self) {
 
 pub fn App.hold(edit self, purpose: Purpose) {
   @held = Held { index: @selected else return, purpose }
-  @notice.clear()
+  @notice = Notice()
 }
 
 // Lets go of the held claim with nothing changed, and puts the cursor back on it.
 pub fn App.release(edit self) {
   held = @held.take() else return
   @select(held.index)
-  @notice.clear()
+  @notice = Notice()
 }
 
 // Moves or links the held claim to the one under the cursor.
@@ -297,24 +298,30 @@ fn Held.outcome(self, source: Debate, target: Size) -> Debate {
 }
 
 // Says what the last key did, and what Enter would do with a held claim.
-pub fn App.status(self) -> Text {
+pub fn App.status(self) -> Notice {
   (some(held), some(target)) = (@held, @selected) else return @notice
 
   // A claim can be linked to itself, but a move has no target until the cursor leaves it.
   if held.purpose is :move and target == held.index { return @notice }
   preview = @preview(held, target)
-  if @notice.is_empty() { preview } else { "{@notice} {preview}" }
+
+  // Only a search can leave a notice while a claim is held, so there are no changes in it.
+  if @notice.start.is_empty() { return preview }
+  Notice { ..preview, start: "{@notice.start} {preview.start}" }
 }
 
 // Says what would happen if the held claim were placed on the target.
-fn App.preview(self, held: Held, target: Size) -> Text {
+fn App.preview(self, held: Held, target: Size) -> Notice {
   claim before describe_changes(present, previewed) {
     present == @map.value
       and if held.outcome(@map.debate, target) returns placed { previewed.debate == placed }
   }
 
-  draft = held.outcome(@map.debate, target) catch refusal { return refusal.message }
-  "If you press Enter, {describe_changes(@map.value, Judged.new(draft)) else "no verdict changes"}."
+  draft = held.outcome(@map.debate, target) catch refusal { return Notice(refusal.message) }
+  match describe_changes(@map.value, Judged.new(draft)) {
+    [] => Notice("If you press Enter, no verdict changes.")
+    changes => Notice("If you press Enter, ", changes)
+  }
 }
 
 pub fn App.undo(edit self) {
@@ -362,7 +369,7 @@ fn App.change(edit self, done: Str, action: fn(edit Debate) -> Size? fails debat
 
   var draft = copy @map.debate
   selected = action(edit draft) catch refusal {
-    @notice = refusal.message
+    @notice = Notice(refusal.message)
     return
   }
 
@@ -389,19 +396,16 @@ fn App.show(edit self, take source: Debate, selected: Size?, done: Str) {
   @stars = Stars { pin: @stars.pin }.updated(@map.value, @outline.value, selected)
   @is_unsaved = true
   @notice = match describe_changes(before.value, @map.value) {
-    some(changes) => "{done} Now {changes}."
-    none => "{done} No verdict changed."
+    [] => Notice("{done} No verdict changed.")
+    changes => Notice("{done} Now ", changes)
   }
 }
 
 // Says which claims have a different verdict than they had, with proposals first.
-fn describe_changes(before: Judged, after: Judged) -> Text? {
-  changed = changed_verdicts(before, after)
-  if changed.is_empty() { return none }
-  changed
+fn describe_changes(before: Judged, after: Judged) -> List<Text> {
+  changed_verdicts(before, after)
     .sorted_by(index => after.debate.claims[index].parent is not none)
     .map(index => after.finding(index))
-    .join(", ")
 }
 
 // Returns the index in `after` of each claim that's in both maps, with different verdicts.

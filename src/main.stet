@@ -10,6 +10,7 @@ import ./app { App }
 import ./debate { Debate }
 import ./judged { Judged }
 import ./map_file { MapFile }
+import ./notice { Notice }
 import ./summary
 import ./summary_file { SummaryFile }
 import ./view
@@ -81,7 +82,7 @@ fn export_if_requested(map_path: Path, name: Str, edit state: State) {
   path: Path = "./{name}.summary.md"
   file_name = "{name}.summary.md"
   if io.is_same_file(path, map_path) {
-    state.app.notice = "Can't export: {file_name} is the map itself."
+    state.app.notice = Notice("Can't export: {file_name} is the map itself.")
     return
   }
 
@@ -92,7 +93,7 @@ fn export_if_requested(map_path: Path, name: Str, edit state: State) {
     return state.app.ask_before_export(file_name)
   }
 
-  state.app.notice = "Exported to {file_name}."
+  state.app.notice = Notice("Exported to {file_name}.")
 }
 
 // Takes over the terminal, runs the view until it ends, and then puts the terminal back.
@@ -100,7 +101,10 @@ fn run_on_screen(path: Path, name: Str, edit state: State) -> ui.Ending {
   (ending, received) = terminal.full_screen(time_to_stop, screen => with ScreenIo = screen.io() {
     ui.run(edit state, (edit draft, edit provider) => with ui.View = edit provider {
       view.show(edit draft.app)
-      export_if_requested(path, name, edit draft) catch e { draft.app.notice = "Can't export: {e}" }
+      export_if_requested(path, name, edit draft) catch e {
+        draft.app.notice = Notice("Can't export: {e}")
+      }
+
       if draft.app.is_unsaved and ui.every("save", save_interval) { autosave(path, edit draft) }
     })
   })

@@ -39,7 +39,7 @@ pub fn show(edit state: App) {
   })
 
   advice_line(state)
-  ui.label(state.status(), style: Style { bold: true })
+  status_line(state)
   if state.save_error is some(reason) {
     ui.text("Not saved: {reason}", style: Style { color: :red, bold: true })
   }
@@ -163,6 +163,12 @@ fn advice_line(state: App) {
   advice = "★ {rescue.advice(state.map.value, found.goal, found.targets)}"
   ui.with_size(height: :fixed(1), (columns, _) => {
     ui.label(unicode.truncate(advice, max(columns - pin.size, 0)) + pin, style: highlight)
+  })
+}
+
+fn status_line(state: App) {
+  ui.with_size(height: :auto, (columns, _) => {
+    ui.label(state.status().line(columns), style: Style { bold: true })
   })
 }
 

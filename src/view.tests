@@ -81,6 +81,22 @@ test "a notice that doesn't fit says how many more verdicts changed" {
     == "Moved. Now #1 stands, #2 stands, #3 stands, #4 stands, #5 stands, and 4 more."
 }
 
+test "a failed search in front of a preview takes the columns that its characters need" {
+  query = each("zzzz", "遅い", "e\u{301}zzz", "👩\u{200d}🔬zz")
+  (columns, ending) = each((78, "#2 stands, and 7 more."), (77, "and 8 more."))
+  var driver = Driver.new(options(8), (columns, 24))
+  driver.press("/#10\rm/#9\r/{query}\r")
+  expect driver.status_line()
+    == "No claim matches “{query}”. If you press Enter, #1 stands, {ending}"
+}
+
+test "a preview is cut if not even one change fits with the count" {
+  (columns, ending) = each((42, "and 8 more."), (41, "#2 stands…"))
+  var driver = Driver.new(options(8), (columns, 24))
+  driver.press("/#10\rm/#9\r")
+  expect driver.status_line() == "If you press Enter, #1 stands, {ending}"
+}
+
 test "a move under the claim's own reply is refused, and Esc cancels one" {
   var driver = Driver.new(launch())
   driver.press("jmj\r")
