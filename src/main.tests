@@ -149,6 +149,19 @@ test "however a save fails and the program ends, the work is in a new file" with
   })
 }
 
+test "the copy of a map that can't be saved is named after that map" with scenarios {
+  scenarios.run(main, autostart: false, () => {
+    write_file("plans/launch.json", samples.parse("Ship").to_json())
+    process = start("plans/launch.json")
+    theirs = samples.parse("Theirs").to_json()
+    write_file("plans/launch.json", theirs)
+    process.type_text("nMine\rq")
+    expect process.wait_for_exit(1s) == 1 and read_file("plans/launch.json") == theirs
+    expect read_file("launch.1.unsaved.json") == samples.parse("Ship\nMine").to_json()
+    expect process.stderr().contains("a copy of the map is in launch.1.unsaved.json")
+  })
+}
+
 test "a map that can't be written anywhere is still printed" with scenarios {
   scenarios.run(main, autostart: false, () => {
     process = start()
