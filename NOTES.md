@@ -4,20 +4,28 @@
 1. A claim stands exactly when all its attackers have fallen, and falls exactly when a standing claim attacks it.
 2. A circle of attacks that nothing outside settles stays undecided. No verdict rests on itself.
 3. Reordering siblings never changes a verdict.
-4. Rebutting a highlighted claim really does rescue the proposal, and no claim that would is left out.
+4. Rebutting a claim that has a ★ really does rescue the proposal, and no claim that would is left out.
 5. The reasons given for a verdict are true, and lead back to unchallenged claims, or to a circle if it's undecided.
 6. Moving claims around never loses one, or shows one twice.
 7. My work isn't lost: the map reopens as I left it, and a map's file that's damaged or that someone else changed is never overwritten.
 8. An export never replaces anything but this run's own last export, or identical text, unless I've said yes.
 9. In one map, a number never means two different claims.
 10. The changes that a preview or a notice lists, with the number that it says are left, are exactly the verdicts that change.
+11. Rebutting all of a plan's claims really does rescue its claim. Unless it says "at most", no smaller plan exists, and one rebuttal lowers the count, by one, exactly when its target has a ☆.
+12. The screen and the summary give the same plan, and neither reordering siblings nor reopening the map changes a plan, its "at most" or which claims have a ☆.
 
 ## Other rules
 - A proposal is a claim that isn't nested under another.
 - A rebuttal is one new, unchallenged claim that attacks one existing claim.
 - A claim is rescued when it stands. Becoming undecided isn't enough.
-- The search for a rescue may take quadratic time on a huge map, and each proposal keeps its whole chain in the summary.
-- Stars are shown for the proposal whose thread the cursor is in, whether it has fallen or is undecided. Following one into another thread pins that proposal. A pin ends when its claim is rescued or deleted.
+- The search for ★s is exact on every map. It may take quadratic time on a huge map, and each proposal keeps its whole chain in the summary.
+- Stars and plans are shown for the proposal whose thread the cursor is in, whether it has fallen or is undecided. Following one into another thread pins that proposal. A pin ends when its claim is rescued or deleted.
+- A plan is a set of existing claims, fallen or not and in any thread, whose rebuttal would make a claim stand. It's given when no single rebuttal would do, and changes nothing in the map or its file.
+- The plan that's given is the shortest with the lowest first number, then the lowest second, and so on. Every claim of every shortest plan has a ☆, and no other.
+- Nothing can rescue a claim that attacks itself, and nothing is marked for it. Its advice line begins with ★, as every one without a plan does.
+- The search for a plan may stop after a fixed amount of work, never of time, and then says "at most". That plan would fail without any one of its claims, and only they have a ☆.
+- The search never stops early on a map of up to 16 claims, or on one without cross-links. With 150 claims and 15 cross-links it nearly always finishes, and a key answers within a tenth of a second. With 2,000 claims and as many cross-links, planning for one claim takes about a second at most.
+- The summary gives each proposal's advice in full, then a line for each claim of its plan, and then any other claims that would have a ☆.
 - If several standing claims attack one, its chain follows the one that was settled first, and names the others.
 - A number stays used once it has been given, whatever is undone or deleted, and after the map is reopened. So there can be gaps. Undo and redo bring back each version's claims with their own numbers, and only the next free number never goes back.
 - A claim is one line that isn't blank. Line breaks and control characters become spaces, and invisible characters can't be entered by themselves.
@@ -25,7 +33,7 @@
 - A moved claim goes last among its new siblings, and keeps its replies and links. Deleting a claim removes the links to it.
 - A search ignores case, and how an accent was typed. Digits, with or without #, go to that claim if there is one.
 - A preview or a notice gets one line, with changes to proposals first. If its changes don't all fit, it shows as many whole ones as fit along with ", and N more." If not even one fits that way, it's cut with ….
-- The list of stars gets one line, and ends in … if it doesn't fit.
+- The advice gets one line. If its numbers don't all fit, it shows as many whole ones as fit along with ", and N more." and any note of a pin. If not even one fits that way, it's cut with ….
 - Undo reaches back to when the program was started.
 - A map's file is created at its first change, and again at the next if someone has removed it. A file with an unknown field is refused, since a save would drop that field.
 - A save that fails is reported on the screen, and tried again. If it still fails at exit, as when someone else has changed the file, the map is copied to NAME.1.unsaved.json in the working folder, or the next free number, and printed. The exit code is 1, unless a signal ended the program.
