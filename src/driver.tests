@@ -45,11 +45,15 @@ pub fn Driver.cursor_label(self) -> Text {
   @state.map.debate.label(@state.selected else panic("the map is empty"))
 }
 
-// Returns the preview or the notice, which is below the panels and the list of stars.
-pub fn Driver.status_line(self) -> Text {
+pub fn Driver.advice_line(self) -> Text { @below_panels(1) }
+
+// Returns the preview or the notice.
+pub fn Driver.status_line(self) -> Text { @below_panels(2) }
+
+fn Driver.below_panels(self, rows: Size) -> Text {
   lines = @screen.lines()
   border = lines.find_last_where(line => line.starts_with("╰")) else panic("there's no panel")
-  lines[border + 2]
+  lines[border + rows]
 }
 
 // On a narrow screen, returns the lines below the title of the reasons.

@@ -3,6 +3,7 @@ part proofs/rescue
 
 import ./graph { Graph, adds_rebuttal, is_closed }
 import ./judged { Judged }
+import ./notice { Notice }
 import ./verdicts { Ruling, has_verdict, is_correct, judge }
 
 // Returns each claim that a new, unchallenged claim could attack to make the goal stand.
@@ -65,12 +66,13 @@ pub spec fn lists_targets(attacks: Graph, goal: Int, count: Int, found: [Size]) 
 }
 
 // Puts a goal's `targets` into a sentence.
-pub fn advice(map: Judged, goal: Size, found: [Size]) -> Text {
+pub fn advice(map: Judged, goal: Size, found: [Size]) -> Notice {
   name = map.debate.label(goal)
+  labels = found.map(target => map.debate.label(target))
   match found.size {
-    0 => "No single rebuttal would rescue {name}."
-    1 => "To rescue {name}, rebut {map.debate.labels(found)}."
-    else => "To rescue {name}, rebut any one of {map.debate.labels(found)}."
+    0 => Notice("No single rebuttal would rescue {name}.")
+    1 => Notice("To rescue {name}, rebut ", labels)
+    else => Notice("To rescue {name}, rebut any one of ", labels)
   }
 }
 

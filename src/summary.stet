@@ -25,7 +25,7 @@ pub fn markdown(map: Judged) -> Text {
 fn advice_by_goal(map: Judged, goals: [Size]) -> Map<Size, Text> {
   var advice = Map<Size, Text>()
   for at, found in rescue.targets_of_each(map, goals) {
-    advice[goals[at]] = rescue.advice(map, goals[at], found)
+    advice[goals[at]] = rescue.advice(map, goals[at], found).in_full()
   }
 
   advice

@@ -113,3 +113,10 @@ test "any summary has each proposal's reasons and rescue, and each claim once" (
     }
   }
 }
+
+test "a summary lists every star, however many there are" {
+  chain = parse(List.filled_by(40, depth => "{"  ".repeat(depth)}a").join("\n"))
+  expect markdown(Judged.new(chain)).contains(
+    "\nTo rescue #1, rebut any one of {labels(List.filled_by(20, at => Size(2 * at + 2)))}.\n"
+  )
+}

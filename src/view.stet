@@ -4,6 +4,7 @@ import extra/term_ui as ui
 import extra/tui { Run, Style }
 import ./app { App, Prompt }
 import ./keys
+import ./notice { Notice }
 import ./outline { Row }
 import ./reasons
 import ./rescue
@@ -160,9 +161,11 @@ fn reasons_panel(state: App, width: ui.Length, height: ui.Length) {
 fn advice_line(state: App) {
   found = state.stars.highlights else return ui.label("")
   pin = if state.stars.pin is none { "" } else { " (Pinned until Esc.)" }
-  advice = "★ {rescue.advice(state.map.value, found.goal, found.targets)}"
+  advice = rescue.advice(state.map.value, found.goal, found.targets)
+  marked = Notice { ..advice, start: "★ {advice.start}" }
   ui.with_size(height: :fixed(1), (columns, _) => {
-    ui.label(unicode.truncate(advice, max(columns - pin.size, 0)) + pin, style: highlight)
+    room = max(columns - pin.size, 0)
+    ui.label(unicode.truncate(marked.line(room), room) + pin, style: highlight)
   })
 }
 

@@ -284,6 +284,23 @@ test "a pin is shown with its goal, at any width and beside any number of stars"
   expect advice?.ends_with("(Pinned until Esc.)") == true
 }
 
+test "stars that don't fit on the advice line are counted" {
+  expect Driver.new(exchange(20)).advice_line()
+    == "★ To rescue #1, rebut any one of #2, #4, #6, #8, #10, #12, #14, and 13 more."
+}
+
+test "the advice leaves room for a pin, and is cut if not even one number fits with the count" {
+  (columns, ending) = each(
+    (73, "#2, #4, and 18 more."),
+    (72, "#2, and 19 more."),
+    (69, "#2, and 19 more."),
+    (68, "#2, #4, #6, #8…"),
+  )
+  var driver = Driver.new(exchange(20), (columns, 24))
+  driver.press("g")
+  expect driver.advice_line() == "★ To rescue #1, rebut any one of {ending} (Pinned until Esc.)"
+}
+
 test "a claim is found by its words or its number, even while choosing a target" {
   var driver = Driver.new(launch())
   driver.press("/FIXED\r")
