@@ -51,6 +51,13 @@ pub fn Graph.add_attacks(edit self, attacker: Size, targets: [Size]) {
   for target in targets { @add_attack(attacker, target) }
 }
 
+pub fn Graph.remove_attack(edit self, attacker: Size, target: Size) {
+  require attacker < @size(), target < @size()
+
+  @targets[attacker].retain(other => other != target)
+  @attackers[target].retain(other => other != attacker)
+}
+
 // `extended` is `graph` with one more claim, which attacks just the target and isn't attacked.
 pub spec fn adds_rebuttal(graph: Graph, target: Int, extended: Graph) -> Bool {
   size = graph.attackers.size
@@ -75,6 +82,20 @@ pub fn Graph.with_rebuttal(self, target: Size) -> Graph {
   }
 
   extended.add_attack(@size(), target)
+  extended
+}
+
+// The rebuttal of `rebutted[at]` has the index `@size() + at`.
+pub fn Graph.with_rebuttals(self, rebutted: [Size]) -> Graph {
+  require rebutted.all(target => target < @size())
+
+  var extended = Graph {
+    attackers: @attackers + List.filled(rebutted.size, List<Size>()),
+    targets: @targets + List.filled(rebutted.size, List<Size>()),
+  }
+
+  for at, target in rebutted { extended.add_attack(@size() + at, target) }
+
   extended
 }
 

@@ -17,6 +17,32 @@ pub fn widened(attacks: [(SmallIndex, SmallIndex)]) -> List<(Size, Size)> {
   attacks.map(((attacker, target)) => (Size(attacker), Size(target)))
 }
 
+pub fn slow_rescues(size: Size, attacks: [(Size, Size)], plan: [Size], goal: Size) -> Bool {
+  slow_verdicts(size + 1, attacks + plan.map(target => (size, target)))[goal] is :stands
+}
+
+// Tries every set of the candidates, and returns the smallest that rescue the goal, lowest first.
+pub fn slow_shortest_plans(
+  size: Size,
+  attacks: [(Size, Size)],
+  candidates: [Size],
+  goal: Size,
+) -> List<List<Size>> {
+  for count in 0..=candidates.size {
+    plans = sets_of(count, candidates).filter(plan => slow_rescues(size, attacks, plan, goal))
+    if not plans.is_empty() { return plans.sorted() }
+  }
+
+  []
+}
+
+fn sets_of(count: Size, items: [Size]) -> List<List<Size>> {
+  if count == 0 { return [[]] }
+  last = items.last() else return []
+  rest = items[..items.size - 1]
+  sets_of(count, rest) + sets_of(count - 1, rest).map(set => set + [last])
+}
+
 pub fn slow_verdicts(size: Size, attacks: [(Size, Size)]) -> List<Verdict> {
   var marks = List.filled(size, Verdict.undecided)
   for _ in 0..size {

@@ -1,0 +1,74 @@
+// Plans a rescue that takes several rebuttals.
+//
+// A plan is worked out from who attacks whom, and nothing else. Indexes follow numbers, so the
+// order of siblings can't change it, and nor can reopening the map.
+import ./graph { Graph }
+import ./verdicts { judge }
+
+// If no more claims than this bear on the goal, there's time to try every set of them.
+const few_claims = 16
+
+// Rebutting all the `targets` makes the goal stand. If `is_shortest`, they're the first of the
+// shortest plans, and `steps` has the claims of them all. Otherwise the search was cut short, and
+// `steps` has just the targets. Both lists are in ascending order.
+pub data Plan { targets: List<Size>, steps: List<Size>, is_shortest: Bool }
+
+// Returns none if the goal attacks itself. Any other can be rescued, by rebutting its attackers.
+pub fn find(attacks: Graph, goal: Size) -> Plan? {
+  require goal < attacks.size()
+
+  objections = attacks.attackers[goal].sorted()
+  if objections.has(goal) { return none }
+
+  region = attacks.upstream_of(goal)
+  others = List.filled_by(region.size, at => Size(at)).filter(at => region[at] and at != goal)
+  if others.size < few_claims { return try_every_set(attacks, goal, others) }
+
+  targets = trimmed(attacks, goal, objections)
+  Plan { targets, steps: targets, is_shortest: false }
+}
+
+fn stands(attacks: Graph, goal: Size) -> Bool { judge(attacks)[goal].verdict is :stands }
+
+fn try_every_set(attacks: Graph, goal: Size, candidates: [Size]) -> Plan {
+  var sets: List<List<Size>> = [[]]
+  while not sets.is_empty() {
+    plans = sets.filter(targets => stands(attacks.with_rebuttals(targets), goal))
+    if plans.first() is some(targets) {
+      steps = candidates.filter(step => plans.any(plan => plan.has(step)))
+      return Plan { targets, steps, is_shortest: true }
+    }
+
+    // The sets grow by one claim, and stay in order.
+    sets = sets.flat_map(set => {
+      candidates.filter(next => set.all(earlier => earlier < next)).map(next => set + [next])
+    })
+  }
+
+  panic("rebutting all its attackers rescues the goal")
+}
+
+// Drops claims from a plan until it would fail without any one of those that are left.
+fn trimmed(attacks: Graph, goal: Size, plan: [Size]) -> List<Size> {
+  var targets = copy plan
+  loop {
+    needed = drop_spare_targets(attacks, goal, targets)
+    if needed.size == targets.size { return targets }
+    targets = needed
+  }
+}
+
+// Takes back each rebuttal in turn, and restores it if the goal no longer stands.
+fn drop_spare_targets(attacks: Graph, goal: Size, plan: [Size]) -> List<Size> {
+  var tried = attacks.with_rebuttals(plan), needed = List<Size>()
+  for at, target in plan {
+    rebuttal = attacks.size() + at
+    tried.remove_attack(rebuttal, target)
+    if not stands(tried, goal) {
+      tried.add_attack(rebuttal, target)
+      needed.push(target)
+    }
+  }
+
+  needed
+}
