@@ -2,10 +2,17 @@
 //
 // A plan is worked out from who attacks whom, and nothing else. Indexes follow numbers, so the
 // order of siblings can't change it, and nor can reopening the map.
+import ./branch { Branch, Cheapest }
+import ./front { Front }
 import ./graph { Graph }
 import ./verdicts { judge }
 
-// If no more claims than this bear on the goal, there's time to try every set of them.
+// Each branch that the search splits off costs as much work as its front has claims and attacks.
+// Without cross-links, nothing is split.
+const max_work = 10_000_000
+
+// If the search is cut short and no more claims than this bear on the goal, there's time to try
+// every set of them.
 const few_claims = 16
 
 // Rebutting all the `targets` makes the goal stand. If `is_shortest`, they're the first of the
@@ -14,18 +21,57 @@ const few_claims = 16
 pub data Plan { targets: List<Size>, steps: List<Size>, is_shortest: Bool }
 
 // Returns none if the goal attacks itself. Any other can be rescued, by rebutting its attackers.
-pub fn find(attacks: Graph, goal: Size) -> Plan? {
+pub fn find(attacks: Graph, goal: Size, work: Int = max_work) -> Plan? {
   require goal < attacks.size()
 
   objections = attacks.attackers[goal].sorted()
   if objections.has(goal) { return none }
 
-  region = attacks.upstream_of(goal)
-  others = List.filled_by(region.size, at => Size(at)).filter(at => region[at] and at != goal)
-  if others.size < few_claims { return try_every_set(attacks, goal, others) }
+  // The small fronts go first, so that a tangle doesn't use up their share of the work.
+  fronts = front.split(attacks, goal).sorted_by(each => each.size())
+  var work_left = work, targets = List<Size>(), steps = List<Size>()
+  for each in fronts {
+    best = search(each, edit work_left)
+    targets.extend(best.targets)
+    steps.extend(best.steps.keys())
+  }
 
-  targets = trimmed(attacks, goal, objections)
+  targets.sort()
+  if work_left >= 0 {
+    return Plan { targets, steps: steps.sorted(), is_shortest: true }
+  }
+
+  others = fronts.flat_map(each => each.members.map(member => member.index))
+  if others.size < few_claims { return try_every_set(attacks, goal, others.sorted()) }
+
+  targets = trimmed(attacks, goal, targets)
   Plan { targets, steps: targets, is_shortest: false }
+}
+
+// Returns the front's shortest plans, or the best so far if `work_left` goes below zero.
+fn search(part: Front, edit work_left: Int) -> Cheapest {
+  objections = part.members.filter(member => member.is_objection).map(member => member.index)
+  var best = Cheapest { targets: objections.sorted(), steps: Set.of(objections) }
+  var pending: List<Branch> = [Branch.new(part)]
+  size = part.size()
+  while pending.pop() is some(next) {
+    match take next.explore(part, best.targets.size) {
+      :too_long => {}
+      :solved(found) => if found.targets.size < best.targets.size {
+        best = found
+      } else {
+        if found.targets < best.targets { best.targets = found.targets }
+        best.steps.add_all(found.steps)
+      }
+      :split(branches) => {
+        work_left -= branches.size * size
+        if work_left < 0 { break }
+        pending.append(branches)
+      }
+    }
+  }
+
+  best
 }
 
 fn stands(attacks: Graph, goal: Size) -> Bool { judge(attacks)[goal].verdict is :stands }

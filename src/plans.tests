@@ -1,3 +1,4 @@
+import random
 import ./model { SmallIndex, graph_of, slow_rescues, slow_shortest_plans, small_size, widened }
 import ./samples { parse }
 
@@ -37,9 +38,92 @@ test "a reply can't fell the objection that has to fall for it to stand" {
 
 test "a claim that attacks itself has no plan" { expect find(parse("a >1").graph(), 0) is none }
 
-test "matches trying every set with the slow judge" (drawn: List<(SmallIndex, SmallIndex)>) {
+test "a revived reply that answers several objections is paid for once" {
+  sample = """
+    a
+      b
+        h >5 >6 >7
+          k
+      c
+      d
+      e
+      f
+        i >2 >5
+          l
+      g
+        j >6 >7
+          m
+    """
+  expect planned(sample) == ("#10, #13", "#10, #13")
+}
+
+test "matches the slow model, however soon the search stops" (
+  drawn: List<(SmallIndex, SmallIndex)>,
+) {
   attacks = widened(drawn)
-  expect find(graph_of(small_size, attacks), 0) == slow_plan(small_size, attacks)
+  expected = slow_plan(small_size, attacks)
+  for work in [0, 100, max_work] {
+    expect find(graph_of(small_size, attacks), 0, work) == expected
+  }
+}
+
+// Returns the attacks of a thread under claim 0, with cross-links. Most of those join claims on
+// opposite sides, as the ones that change a plan do.
+fn random_debate(edit rng: random.Rng, size: Size, links: Size) -> List<(Size, Size)> {
+  objections = 2 + rng.below(size / 3)
+  var attacks = List<(Size, Size)>(), is_against: List<Bool> = [false]
+  for index in 1..size {
+    parent = if index <= objections { 0 } else { 1 + rng.below(index - 1) }
+    attacks.push((index, parent))
+    is_against.push(not is_against[parent])
+  }
+
+  while attacks.size < size - 1 + links {
+    (from, to) = (rng.below(size), 1 + rng.below(size - 1))
+    if is_against[from] != is_against[to] or rng.below(5) == 0 { attacks.push((from, to)) }
+  }
+
+  attacks
+}
+
+// Generated lists of attacks seldom need a long plan.
+test "the search matches trying every set, on debates of up to 14 claims" (seed: u64) {
+  set_time_limit(120s)
+  var rng = random.new(seed)
+  for _ in 0..10 {
+    size = 8 + rng.below(7)
+    links = rng.below(2 * size)
+    attacks = graph_of(size, random_debate(edit rng, size, links))
+    others = List.filled_by(size - 1, at => Size(at + 1))
+    expect find(attacks, 0) == try_every_set(attacks, 0, others)
+  }
+}
+
+test "a search that's cut short gives a plan with no claim to spare, and no other steps" (
+  seed: u64,
+) {
+  var rng = random.new(seed)
+  attacks = random_debate(edit rng, 24, 20)
+  plan = find(graph_of(24, attacks), 0, rng.below(3000)) else panic("there's no plan")
+  expect_no_spare_target(24, attacks, plan.targets)
+  expect plan.targets.is_sorted()
+  if plan.is_shortest {
+    expect find(graph_of(24, attacks), 0) == plan
+  } else {
+    expect plan.steps == plan.targets
+  }
+}
+
+test "without cross-links, the search needs none of its work" (seed: u64) {
+  var rng = random.new(seed)
+  expect find(graph_of(300, random_debate(edit rng, 300, 0)), 0, work: 0)?.is_shortest == true
+}
+
+// The search only has to finish nearly always, so these debates are fixed ones.
+test "a hundred debates of 150 claims and 15 cross-links each take under a tenth of the work" {
+  var rng = random.new(u64(each(0..100)))
+  attacks = graph_of(150, random_debate(edit rng, 150, 15))
+  expect find(attacks, 0, max_work / 10)?.is_shortest == true
 }
 
 test "a trimmed plan works, and has no claim to spare" (drawn: List<(SmallIndex, SmallIndex)>) {
