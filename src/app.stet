@@ -116,7 +116,10 @@ pub fn App.move_cursor(edit self, rows: Int) {
 pub fn App.go_to_highlight(edit self) {
   index = @selected else return
   shown = @stars.highlights else return
-  next = @outline.next_where(index, other => shown.targets.has(other)) else return
+  next = @outline.next_where(
+    index,
+    other => shown.rescue.has_star(other) or shown.rescue.has_step(other),
+  ) else return
 
   // In another thread, the highlights would switch to that thread's proposal.
   if @outline.proposal(next) != shown.goal { @set_pin(@map.debate.claims[shown.goal].number) }
@@ -195,7 +198,7 @@ pub fn App.finish_typing(edit self) {
   // It rescues the goal if its target had a star, and otherwise doesn't.
   claim if old @mode is :typing(:objection) and @map.debate != was {
     if old @selected is some(target) and old @stars.highlights is some(shown) {
-      verdicts.has_verdict(@map.rulings, shown.goal, :stands) == shown.targets.has(target)
+      verdicts.has_verdict(@map.rulings, shown.goal, :stands) == shown.rescue.has_star(target)
     }
   }
 

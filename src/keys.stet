@@ -14,8 +14,9 @@ pub const guide: List<(Text, Text)> = [
   ("p", "Make this claim a proposal"),
   ("l", "Cross-link this claim to another, or unlink it"),
   ("K J", "Move this claim up or down among its siblings"),
-  ("r", "Go to the next ★, where one rebuttal would rescue"),
-  ("g", "Show the ★s that rescue this claim, until Esc"),
+  ("r", "Go to the next ★, where one rebuttal would rescue,"),
+  ("", "or ☆, a step in a plan that takes several"),
+  ("g", "Show the ★s or ☆s that rescue this claim, until Esc"),
   ("u U", "Undo or redo"),
   ("x", "Export the summary"),
   ("q", "Quit. Changes are saved as you make them"),

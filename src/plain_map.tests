@@ -1,7 +1,7 @@
 // A slow, plain debate, written from SPEC.md and NOTES.md. It knows claims only by their numbers,
 // and shares no code with the program.
 import ./debate { Debate, Direction }
-import ./model { slow_verdicts }
+import ./model { slow_shortest_plans, slow_verdicts }
 import ./verdicts { Verdict }
 
 pub data Point { number: Size, text: Text, under: Size? = none, links: List<Size> = [] }
@@ -101,13 +101,33 @@ pub fn PlainMap.attackers(self, target: Size) -> List<Size> {
 // The list is indexed by number.
 pub fn PlainMap.verdicts(self) -> List<Verdict> { slow_verdicts(@next_number, @attacks()) }
 
-// Tries a rebuttal of every claim, and returns those that make the goal stand, lowest first.
-pub fn PlainMap.rescuers(self, goal: Size) -> List<Size> {
-  @outline().sorted().filter(target => {
-    var tried = copy self
-    _ = tried.add("rebuttal", target)
-    tried.verdicts()[goal] is :stands
-  })
+// Returns every shortest plan, lowest first. A claim with no chain of attacks to the goal can't
+// change its verdict, so it isn't tried.
+pub fn PlainMap.shortest_plans(self, goal: Size) -> List<List<Size>> {
+  var behind = Set.of([goal])
+  for _ in @points {
+    for (attacker, target) in @attacks() {
+      if behind.has(target) { behind.add(attacker) }
+    }
+  }
+
+  slow_shortest_plans(@next_number, @attacks(), behind.keys().sorted(), goal)
+}
+
+// Returns the claims of all the plans, lowest first.
+pub fn steps_of(plans: [List<Size>]) -> List<Size> {
+  Set.of(plans.flat_map(plan => plan)).keys().sorted()
+}
+
+// `plans` are the goal's shortest.
+pub fn advice(goal: Size, plans: [List<Size>]) -> Text {
+  first = plans.first() else return "Nothing can rescue #{goal}, since it attacks itself."
+  if first.size > 1 {
+    return "Rescuing #{goal} takes {first.size} rebuttals. Rebut {labels(first)}."
+  }
+
+  if plans.size == 1 { return "To rescue #{goal}, rebut {labels(first)}." }
+  "To rescue #{goal}, rebut any one of {labels(steps_of(plans))}."
 }
 
 pub fn labels(numbers: [Size]) -> Text { numbers.map(number => "#{number}").join(", ") }

@@ -1,9 +1,11 @@
-// Finds where a single new rebuttal would make a claim stand.
+// Finds where a single new rebuttal would make a claim stand, or else asks for a plan.
 part proofs/rescue
 
+import ./debate { Debate }
 import ./graph { Graph, adds_rebuttal, is_closed }
 import ./judged { Judged }
 import ./notice { Notice }
+import ./plans { Plan }
 import ./verdicts { Ruling, has_verdict, is_correct, judge }
 
 // Returns each claim that a new, unchallenged claim could attack to make the goal stand.
@@ -65,14 +67,38 @@ pub spec fn lists_targets(attacks: Graph, goal: Int, count: Int, found: [Size]) 
     and every target in 0..count { predicts(attacks, target, goal, found.has(target)) }
 }
 
-// Puts a goal's `targets` into a sentence.
-pub fn advice(map: Judged, goal: Size, found: [Size]) -> Notice {
-  name = map.debate.label(goal)
-  labels = found.map(target => map.debate.label(target))
-  match found.size {
-    0 => Notice("No single rebuttal would rescue {name}.")
-    1 => Notice("To rescue {name}, rebut ", labels)
-    else => Notice("To rescue {name}, rebut any one of ", labels)
+// What it would take to make a claim stand. A `single` rebuttal could attack any one of its claims.
+pub type Rescue = single(List<Size>) | several(Plan) | impossible
+
+// `found` is the goal's `targets`.
+pub fn Rescue.new(map: Judged, goal: Size, take found: List<Size>) -> Rescue {
+  if not found.is_empty() { return :single(found) }
+  :several(plans.find(map.graph, goal) else return :impossible)
+}
+
+// Rebutting this claim is enough.
+pub fn Rescue.has_star(self, index: Size) -> Bool { self is :single(found) and found.has(index) }
+
+// Rebutting this claim is part of a plan.
+pub fn Rescue.has_step(self, index: Size) -> Bool {
+  self is :several(plan) and plan.steps.has(index)
+}
+
+pub fn Rescue.advice(self, source: Debate, goal: Size) -> Notice {
+  name = source.label(goal)
+  match self {
+    :single(found) => Notice(
+      "To rescue {name}, rebut {if found.size > 1 { "any one of " } else { "" }}",
+      found.map(target => source.label(target)),
+    )
+    :several(plan) => {
+      count = "{if plan.is_shortest { "" } else { "at most " }}{plan.targets.size}"
+      Notice(
+        "Rescuing {name} takes {count} rebuttals. Rebut ",
+        plan.targets.map(target => source.label(target)),
+      )
+    }
+    :impossible => Notice("Nothing can rescue {name}, since it attacks itself.")
   }
 }
 

@@ -43,6 +43,24 @@ pub fn launch() -> Debate {
     """)
 }
 
+// #1 is a proposal, and the list has the numbers that #2, #3 and so on are under.
+pub fn nested(parents: [Size]) -> Debate {
+  var built = parse("proposal")
+  for parent in parents {
+    _ = built.add("point", parent - 1) catch _ { panic("a sample is small") }
+  }
+
+  built
+}
+
+// Its proposal has two shortest plans: #2 with #3, and #5 with #3.
+pub fn slow_and_dear() -> Debate {
+  var built = nested([1, 1, 2, 4])
+  built.reword(1, "Too slow")
+  built.reword(2, "Too dear")
+  built
+}
+
 // The first claims are proposals. The next objects to them all, and the last is another proposal.
 pub fn options(count: Size) -> Debate {
   var built = parse(List.filled(count, "option").join("\n"))

@@ -4,7 +4,7 @@ import random
 import unicode
 import ./debate { Debate, Direction }
 import ./driver { Driver }
-import ./plain_map { PlainMap, labels }
+import ./plain_map { PlainMap, advice, labels, steps_of }
 import ./samples { Step, after_steps, launch, options }
 import ./verdicts { Verdict }
 
@@ -167,7 +167,7 @@ fn Trial.go_to_star(edit self) {
   @driver.press("r")
   goal = @goal() else return
   rows = @now.map.outline()
-  stars = @now.map.rescuers(goal)
+  stars = steps_of(@now.map.shortest_plans(goal))
   below = @cursor_row() + 1
   star = (rows[below..] + rows[..below]).first_where(number => stars.has(number)) else return
   if not @now.map.path(star).has(goal) { @pin = goal }
@@ -283,10 +283,10 @@ fn Trial.expect_screen(self) {
     return
   }
 
-  stars = if @goal() is some(goal) { map.rescuers(goal) } else { [] }
-  expect @panel(1) == map.outline().map(number => @row(number, verdicts[number], stars.has(number)))
+  plans = if @goal() is some(goal) { map.shortest_plans(goal) } else { [] }
+  expect @panel(1) == map.outline().map(number => @row(number, verdicts[number], plans))
   expect @driver.selection.contains("{mark(verdicts[cursor])} #{cursor} ")
-  expect @driver.screen.lines().first_where(line => line.starts_with("★")) == @advice(stars)
+  expect @driver.advice_line() == @advice_line(plans)
 
   expect @driver.screen.contains("Why #{cursor} {verb(verdicts[cursor])} ")
   expect @panel(3)[0].contains(" #{cursor} ")
@@ -302,7 +302,7 @@ fn Trial.panel(self, border: Size) -> List<Text> {
   cells.map(cell => "{cell.trim_end()}").filter(cell => not cell.is_empty())
 }
 
-fn Trial.row(self, number: Size, verdict: Verdict, is_starred: Bool) -> Text {
+fn Trial.row(self, number: Size, verdict: Verdict, plans: [List<Size>]) -> Text {
   point = @now.map.point(number)
   depth = @now.map.path(number).size - 1
   var line = match depth {
@@ -313,20 +313,20 @@ fn Trial.row(self, number: Size, verdict: Verdict, is_starred: Bool) -> Text {
 
   line.add("{mark(verdict)} #{number} {point.text}")
   if not point.links.is_empty() { line.add(" → {labels(point.links)}") }
-  if is_starred and @goal() is some(goal) { line.add(" ★ rebut to rescue #{goal}") }
+  if plans.first_where(plan => plan.has(number)) is some(plan) and @goal() is some(goal) {
+    line.add(
+      if plan.size == 1 { " ★ rebut to rescue #{goal}" } else { " ☆ a step to rescue #{goal}" }
+    )
+  }
+
   if @held == number { line.add(" ◀ held") }
   line
 }
 
-fn Trial.advice(self, stars: [Size]) -> Text? {
-  goal = try @goal()
-  sentence = match stars.size {
-    0 => "No single rebuttal would rescue #{goal}."
-    1 => "To rescue #{goal}, rebut {labels(stars)}."
-    else => "To rescue #{goal}, rebut any one of {labels(stars)}."
-  }
-
-  "★ {sentence}{if @pin is none { "" } else { " (Pinned until Esc.)" }}"
+fn Trial.advice_line(self, plans: [List<Size>]) -> Text {
+  goal = @goal() else return ""
+  star = if plans.any(plan => plan.size > 1) { "☆" } else { "★" }
+  "{star} {advice(goal, plans)}{if @pin is none { "" } else { " (Pinned until Esc.)" }}"
 }
 
 table mark(verdict: Verdict) -> Str {

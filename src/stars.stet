@@ -3,11 +3,11 @@ import ./debate { Number, is_in_thread }
 import ./graph { adds_rebuttal }
 import ./judged { Judged }
 import ./outline { Outline }
-import ./rescue
+import ./rescue { Rescue }
 import ./verdicts { has_verdict }
 
-// A claim that doesn't stand, and the claims that one rebuttal could attack to rescue it.
-pub data Highlights { goal: Size, targets: List<Size> }
+// A claim that doesn't stand, and what would rescue it.
+pub data Highlights { goal: Size, rescue: Rescue }
 
 // `pin` is the claim to rescue, if the user has chosen one. Otherwise it's the proposal above the
 // cursor.
@@ -43,7 +43,7 @@ spec fn Stars.is_goal(self, map: Judged, selected: Size?, index: Size) -> Bool {
 pub spec fn Stars.are_exact(self, map: Judged) -> Bool {
   if @highlights is some(shown) {
     shown.goal < map.rulings.size and every target in 0..map.rulings.size {
-      rescue.predicts(map.graph, target, shown.goal, shown.targets.has(target))
+      rescue.predicts(map.graph, target, shown.goal, shown.rescue.has_star(target))
     }
   }
 }
@@ -64,7 +64,8 @@ pub fn Stars.updated(take self, map: Judged, layout: Outline, selected: Size?) -
   goal = pinned else selected.map(index => layout.proposal(index)) else return Stars {}
   if map.verdict(goal) is :stands { return Stars {} }
   if @highlights?.goal == some(goal) { return Stars { pin, highlights: @highlights } }
-  Stars { pin, highlights: Highlights { goal, targets: rescue.targets(map, goal) } }
+  found = Rescue.new(map, goal, rescue.targets(map, goal))
+  Stars { pin, highlights: Highlights { goal, rescue: found } }
 }
 
 // Returns the pinned goal, unless it has been rescued or deleted.
@@ -82,7 +83,7 @@ pub proof fn objection_follows_stars(shown: Stars, before: Judged, target: Size,
     after.debate.claims[size].links.is_empty()
 
   claim if shown.highlights is some(found) {
-    has_verdict(after.rulings, found.goal, :stands) == found.targets.has(target)
+    has_verdict(after.rulings, found.goal, :stands) == found.rescue.has_star(target)
   }
 
   prove adds_rebuttal(before.graph, target, after.graph)

@@ -3,7 +3,7 @@ import ./debate { lists_each_once }
 import ./judged { Judged }
 import ./outline { Outline }
 import ./reasons
-import ./rescue
+import ./rescue { Rescue }
 import ./verdicts { Verdict }
 
 pub fn markdown(map: Judged) -> Text {
@@ -25,7 +25,7 @@ pub fn markdown(map: Judged) -> Text {
 fn advice_by_goal(map: Judged, goals: [Size]) -> Map<Size, Text> {
   var advice = Map<Size, Text>()
   for at, found in rescue.targets_of_each(map, goals) {
-    advice[goals[at]] = rescue.advice(map, goals[at], found).in_full()
+    advice[goals[at]] = Rescue.new(map, goals[at], found).advice(map.debate, goals[at]).in_full()
   }
 
   advice

@@ -1,4 +1,4 @@
-import ./plain_map { PlainMap, labels }
+import ./plain_map { PlainMap, advice, labels }
 import ./samples { Step, after_steps, launch, parse }
 
 test "a summary gives each proposal's chain and rescue, and then every verdict" {
@@ -91,14 +91,10 @@ test "any summary has each proposal's reasons and rescue, and each claim once" (
     expect listed_in(section, map) == chain.map(link => Size(map.debate.claims[link].number))
     expect section.contains("the circle") == (marks[number] is :undecided)
 
-    rescuers = plain.rescuers(number)
     if marks[number] is :stands {
-      expect not section.contains("rescue")
-    } else if rescuers.is_empty() {
-      expect section.ends_with("No single rebuttal would rescue #{number}.\n")
+      expect not section.contains("escu")
     } else {
-      expect section.contains("To rescue #{number}, rebut")
-        and section.ends_with(" {labels(rescuers)}.\n")
+      expect section.ends_with("\n\n{advice(number, plain.shortest_plans(number))}\n")
     }
   }
 

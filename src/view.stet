@@ -7,7 +7,6 @@ import ./keys
 import ./notice { Notice }
 import ./outline { Row }
 import ./reasons
-import ./rescue
 import ./verdicts { Verdict }
 
 // Deeper claims show their depth as a number, so that their text stays on the screen.
@@ -107,11 +106,13 @@ fn claim_row(state: App, row: Row) {
     })
   }
 
-  if state.stars.highlights is some(found) and found.targets.has(row.index) {
-    runs.push(Run {
-      text: " ★ rebut to rescue {state.map.debate.label(found.goal)}",
-      style: highlight,
-    })
+  if state.stars.highlights is some(found) {
+    goal = state.map.debate.label(found.goal)
+    if found.rescue.has_star(row.index) {
+      runs.push(Run { text: " ★ rebut to rescue {goal}", style: highlight })
+    } else if found.rescue.has_step(row.index) {
+      runs.push(Run { text: " ☆ a step to rescue {goal}", style: highlight })
+    }
   }
 
   if state.held?.index == some(row.index) {
@@ -161,8 +162,9 @@ fn reasons_panel(state: App, width: ui.Length, height: ui.Length) {
 fn advice_line(state: App) {
   found = state.stars.highlights else return ui.label("")
   pin = if state.stars.pin is none { "" } else { " (Pinned until Esc.)" }
-  advice = rescue.advice(state.map.value, found.goal, found.targets)
-  marked = Notice { ..advice, start: "★ {advice.start}" }
+  advice = found.rescue.advice(state.map.debate, found.goal)
+  star = if found.rescue is :several(_) { "☆" } else { "★" }
+  marked = Notice { ..advice, start: "{star} {advice.start}" }
   ui.with_size(height: :fixed(1), (columns, _) => {
     room = max(columns - pin.size, 0)
     ui.label(unicode.truncate(marked.line(room), room) + pin, style: highlight)

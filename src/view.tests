@@ -1,7 +1,7 @@
 // These tests give examples of what the keys do. screen.tests tries generated sessions.
 import ./debate { Debate }
 import ./driver { Driver }
-import ./samples { database_json, launch, options, parse }
+import ./samples { database_json, launch, nested, options, parse, slow_and_dear }
 
 // Each of a long exchange's objections has a star.
 fn exchange(objections: Size) -> Debate {
@@ -245,7 +245,7 @@ test "following the highlight rescues the proposal" {
 test "the highlights are worked out again after a change" {
   var driver = Driver.new(launch())
   driver.press("aIt's a holiday\r")
-  expect driver.screen.contains("No single rebuttal would rescue #1.")
+  expect driver.advice_line() == "☆ Rescuing #1 takes 2 rebuttals. Rebut #4, #5."
 }
 
 test "the highlights follow the cursor's thread, except on the way to one of them" {
@@ -282,6 +282,80 @@ test "a pin is shown with its goal, at any width and beside any number of stars"
   driver.press("g")
   advice = driver.screen.lines().first_where(line => line.starts_with("★ To rescue #1"))
   expect advice?.ends_with("(Pinned until Esc.)") == true
+}
+
+// Returns the claims on the screen that have a ☆ for #1.
+fn steps_shown(driver: Driver) -> Text {
+  rows = driver.screen.lines().filter(line => line.contains(" ☆ a step to rescue #1"))
+  rows.filter_map(row => row.words().first_where(word => word.starts_with("#"))).join(", ")
+}
+
+test "a plan and its steps follow a change and its undo" {
+  var driver = Driver.new(Debate.from_json(database_json))
+  driver.press("aIt costs too much\r")
+  expect driver.advice_line() == "☆ Rescuing #1 takes 2 rebuttals. Rebut #4, #13."
+  expect steps_shown(driver) == "#4, #13"
+  driver.press("aIt pays for itself\r")
+  expect driver.advice_line() == "★ To rescue #1, rebut #4." and not driver.screen.contains("☆")
+  driver.press("u")
+  expect driver.advice_line() == "☆ Rescuing #1 takes 2 rebuttals. Rebut #4, #13."
+  expect steps_shown(driver) == "#4, #13"
+}
+
+test "every shortest plan is marked, in any order, and only a step shortens the plan" {
+  (keys, advice, steps) = each(
+    ("", "☆ Rescuing #1 takes 2 rebuttals. Rebut #2, #3.", "#2, #5, #3"),
+    ("/#2\rJ", "☆ Rescuing #1 takes 2 rebuttals. Rebut #2, #3.", "#3, #2, #5"),
+    ("/#4\raNo\r", "☆ Rescuing #1 takes 2 rebuttals. Rebut #2, #3.", "#2, #3"),
+    ("/#5\raNo\r", "★ To rescue #1, rebut #3.", ""),
+  )
+  var driver = Driver.new(slow_and_dear())
+  driver.press(keys)
+  expect driver.advice_line() == advice and steps_shown(driver) == steps
+}
+
+test "a fallen claim can be a step, though rebutting it changes no verdict" {
+  var driver = Driver.new(parse("a\n  b >3\n  c"))
+  expect driver.advice_line() == "☆ Rescuing #1 takes 2 rebuttals. Rebut #2, #3."
+  expect steps_shown(driver) == "#2, #3"
+  driver.press("jjaNo\r")
+  expect driver.status_line() == "Added. No verdict changed."
+  expect driver.advice_line() == "★ To rescue #1, rebut #2."
+}
+
+test "the rebuttal that would fell the most objections needn't be a step" {
+  var sample = nested([1, 1, 1, 1, 1, 1, 2, 6, 7, 8, 9, 10])
+  for (from, to) in [(8, 3), (8, 4), (8, 5), (9, 2), (9, 3), (10, 4), (10, 5)] {
+    sample.toggle_link(from - 1, to - 1)
+  }
+
+  driver = Driver.new(sample, (80, 30))
+  expect driver.advice_line() == "☆ Rescuing #1 takes 2 rebuttals. Rebut #12, #13."
+  expect steps_shown(driver) == "#12, #13"
+}
+
+test "r pins the goal on the way to a step, and stays put if nothing can rescue it" {
+  var driver = Driver.new(parse("a >2 >3\nb >1 >3\nc >1 >2"))
+  for label in ["#2", "#3"] {
+    driver.press("r")
+    expect driver.cursor_label() == label
+    expect driver.advice_line()
+      == "☆ Rescuing #1 takes 2 rebuttals. Rebut #2, #3. (Pinned until Esc.)"
+  }
+
+  driver.press("\x1b")
+  expect driver.advice_line() == "☆ Rescuing #3 takes 2 rebuttals. Rebut #1, #2."
+  driver.press("l\rr")
+  expect driver.advice_line() == "★ Nothing can rescue #3, since it attacks itself."
+  expect driver.cursor_label() == "#3" and not driver.screen.contains("to rescue")
+}
+
+test "a plan that doesn't fit on the advice line ends with a count" {
+  start = "☆ Rescuing #1 takes 40 rebuttals. Rebut #2, #3"
+  var driver = Driver.new(nested(List.filled(40, Size(1))))
+  expect driver.advice_line() == "{start}, #4, #5, #6, #7, #8, and 33 more."
+  driver.press("g")
+  expect driver.advice_line() == "{start}, and 38 more. (Pinned until Esc.)"
 }
 
 test "stars that don't fit on the advice line are counted" {
@@ -363,6 +437,7 @@ test "the help fits a standard screen, and keys don't reach the map behind it" {
   var driver = Driver.new(launch())
   driver.press("?d")
   for (_, meaning) in keys.guide { expect driver.screen.contains(meaning) }
+  expect driver.screen.contains("☆, a step in a plan")
   driver.press("\x1b")
   expect driver.state.mode is :browsing and driver.state.map.debate == launch()
 }

@@ -34,7 +34,7 @@ page = summarize("chain", lambda n: n - 1)
 assert "rebut any one of " + ", ".join(f"#{n}" for n in range(2, SIZE + 1, 2)) + "." in page
 
 page = summarize("star", lambda n: 1)
-assert f"{SIZE - 1} standing, 1 fallen" in page and "No single rebuttal" in page
+assert f"{SIZE - 1} standing, 1 fallen" in page and f"takes {SIZE - 1} rebuttals. Rebut #2, #3," in page
 
 page = summarize("circle", lambda n: n - 1, lambda n: [SIZE] if n == 1 else [])
 assert f"{SIZE} undecided" in page and f"circle #{SIZE} → #{SIZE - 1} →" in page
