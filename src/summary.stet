@@ -1,5 +1,5 @@
 // Writes a debate's verdicts and their reasons as Markdown.
-import ./debate { lists_each_once }
+import ./debate { Debate, lists_each_once }
 import ./judged { Judged }
 import ./outline { Outline }
 import ./reasons
@@ -16,7 +16,7 @@ pub fn markdown(map: Judged) -> Text {
   advice = advice_by_goal(map, proposals.filter(index => map.verdict(index) is not :stands))
   for index in proposals {
     page.add(proposal_section(map, index))
-    if advice.get(index) is some(sentence) { page.add("\n{sentence}\n") }
+    if advice.get(index) is some(paragraphs) { page.add(paragraphs) }
   }
 
   page + all_claims_section(map, rows.map(row => row.index))
@@ -25,10 +25,27 @@ pub fn markdown(map: Judged) -> Text {
 fn advice_by_goal(map: Judged, goals: [Size]) -> Map<Size, Text> {
   var advice = Map<Size, Text>()
   for at, found in rescue.targets_of_each(map, goals) {
-    advice[goals[at]] = Rescue.new(map, goals[at], found).advice(map.debate, goals[at]).in_full()
+    advice[goals[at]] = advice_paragraphs(map.debate, goals[at], Rescue.new(map, goals[at], found))
   }
 
   advice
+}
+
+fn advice_paragraphs(source: Debate, goal: Size, found: Rescue) -> Text {
+  var text = "\n{found.advice(source, goal).in_full()}\n"
+  :several(plan) = found else return text
+  text.add("\n")
+  for target in plan.targets {
+    text.add("- Rebut {source.label(target)} “{escaped(source.claims[target].text)}”\n")
+  }
+
+  listed = Set.of(plan.targets)
+  others = plan.steps.filter(step => not listed.has(step))
+  if not others.is_empty() {
+    text.add("\nOther shortest plans use {source.labels(others)}.\n")
+  }
+
+  text
 }
 
 fn proposal_section(map: Judged, index: Size) -> Text {

@@ -1,5 +1,5 @@
-import ./plain_map { PlainMap, advice, labels }
-import ./samples { Step, after_steps, launch, parse }
+import ./plain_map { PlainMap, advice, labels, steps_of }
+import ./samples { Step, after_steps, launch, nested, parse, slow_and_dear }
 
 test "a summary gives each proposal's chain and rescue, and then every verdict" {
   expect markdown(Judged.new(launch())) == """
@@ -26,6 +26,33 @@ test "a summary gives each proposal's chain and rescue, and then every verdict" 
     """
 }
 
+test "a plan has a line for each of its claims, and then names the other steps" {
+  expect markdown(Judged.new(slow_and_dear())).contains("""
+    challenged it.
+
+    Rescuing #1 takes 2 rebuttals. Rebut #2, #3.
+
+    - Rebut #2 “Too slow”
+    - Rebut #3 “Too dear”
+
+    Other shortest plans use #5.
+
+    ## Every claim
+    """)
+}
+
+test "a long plan is given in full" {
+  numbers = List.filled_by(40, at => Size(at + 2))
+  lines = numbers.map(number => "- Rebut #{number} “point”\n").join("")
+  expect markdown(Judged.new(nested(List.filled(40, Size(1)))))
+    .contains("\nRescuing #1 takes 40 rebuttals. Rebut {labels(numbers)}.\n\n{lines}\n## Every")
+}
+
+test "a proposal that attacks itself has no plan" {
+  expect markdown(Judged.new(parse("a >2 >3\nb >1 >3\nc >1 >2 >3")))
+    .contains("\n\nNothing can rescue #3, since it attacks itself.\n\n## Every claim")
+}
+
 test "an undecided proposal's circle is named" {
   page = markdown(Judged.new(parse("Tabs >2\nSpaces >1")))
   expect page.contains("## Proposal #2 is undecided: Spaces")
@@ -45,6 +72,10 @@ test "undecided claims are listed after every settled one" {
 
 test "a claim can't add markup" {
   expect markdown(Judged.new(parse("*a* [b](c) <!--"))).contains(`\*a\* \[b\](c) \<!--`)
+}
+
+test "a claim in a plan can't add markup either" {
+  expect markdown(Judged.new(parse("a\n  *b*\n  c"))).contains(`- Rebut #2 “\*b\*”`)
 }
 
 test "each character of markup is escaped, in a heading and in a list" {
@@ -71,6 +102,20 @@ fn listed_in(section: Str, map: Judged) -> List<Size> {
   })
 }
 
+fn expected_advice(plain: PlainMap, goal: Size) -> Text {
+  plans = plain.shortest_plans(goal)
+  var paragraphs: List<Text> = [advice(goal, plans)]
+  if plans.first() is some(plan) and plan.size > 1 {
+    paragraphs.push(plan.map(number => "- Rebut #{number} “{plain.point(number).text}”").join("\n"))
+    others = steps_of(plans).filter(number => not plan.has(number))
+    if not others.is_empty() {
+      paragraphs.push("Other shortest plans use {labels(others)}.")
+    }
+  }
+
+  "\n\n{paragraphs.join("\n\n")}\n"
+}
+
 test "any summary has each proposal's reasons and rescue, and each claim once" (steps: List<Step>) {
   map = Judged.new(after_steps(steps.first_items(12)))
   plain = PlainMap.of(map.debate)
@@ -88,13 +133,14 @@ test "any summary has each proposal's reasons and rescue, and each claim once" (
     (section, number) = (sections[at + 1], proposal.number)
     expect section.starts_with("Proposal #{number} {marks[number].verb}: {proposal.text}\n")
     chain = reasons.chain(map, map.debate.find(number) else panic("there's no #{number}"))
-    expect listed_in(section, map) == chain.map(link => Size(map.debate.claims[link].number))
+    reasons_given = section.cut_text("\nRescuing ").0
+    expect listed_in(reasons_given, map) == chain.map(link => Size(map.debate.claims[link].number))
     expect section.contains("the circle") == (marks[number] is :undecided)
 
     if marks[number] is :stands {
       expect not section.contains("escu")
     } else {
-      expect section.ends_with("\n\n{advice(number, plain.shortest_plans(number))}\n")
+      expect section.ends_with(expected_advice(plain, number))
     }
   }
 
