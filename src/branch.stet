@@ -174,10 +174,15 @@ fn Branch.assuming(take self, front: Front, place: Size, fate: Fate) -> Branch? 
 }
 
 // The path ends in a circle that begins at `first`. No verdict rests on itself, so each plan does
-// without one of the attacks that were to fell a member of it.
+// without one of the attacks that were to fell a member of it. Between two assumed members, the
+// only way to the last of those attacks is through the others, so it's enough to bar that one.
 fn Branch.split_on_circle(self, path: [Size], first: Size) -> List<Branch> {
   var branches = List<Branch>()
   for depth in first.round_up(2)..path.size - 1 by 2 {
+    if not @roles[path[depth + 1]].is_assumed and not @roles[path[depth + 2]].is_assumed {
+      continue
+    }
+
     var branch = copy self
     branch.barred.add((path[depth + 1], path[depth]))
     branches.push(branch)

@@ -34,8 +34,10 @@ pub fn split(attacks: Graph, goal: Size) -> List<Front> {
     }
   })
 
-  order =
-    behind.postorder(attacks.attackers[goal].map(index => Int(index))).map(index => Size(index))
+  objections = attacks.attackers[goal].map(index => Int(index))
+
+  // allow(slow-guard): It looks at each objection once.
+  order = behind.postorder(objections).map(index => Size(index))
 
   var joined = graphs.UnionFind.new()
   for index in order {

@@ -9,11 +9,13 @@ import ./verdicts { judge }
 
 // Each branch that the search splits off costs as much work as its front has claims and attacks.
 // Without cross-links, nothing is split.
-const max_work = 10_000_000
+const max_work = 5_000_000
 
 // If the search is cut short and no more claims than this bear on the goal, there's time to try
 // every set of them.
 const few_claims = 16
+
+const max_trimming_rounds = 3
 
 // Rebutting all the `targets` makes the goal stand. If `is_shortest`, they're the first of the
 // shortest plans, and `steps` has the claims of them all. Otherwise the search was cut short, and
@@ -24,8 +26,7 @@ pub data Plan { targets: List<Size>, steps: List<Size>, is_shortest: Bool }
 pub fn find(attacks: Graph, goal: Size, work: Int = max_work) -> Plan? {
   require goal < attacks.size()
 
-  objections = attacks.attackers[goal].sorted()
-  if objections.has(goal) { return none }
+  if attacks.attackers[goal].has(goal) { return none }
 
   // The small fronts go first, so that a tangle doesn't use up their share of the work.
   fronts = front.split(attacks, goal).sorted_by(each => each.size())
@@ -95,12 +96,16 @@ fn try_every_set(attacks: Graph, goal: Size, candidates: [Size]) -> Plan {
 }
 
 // Drops claims from a plan until it would fail without any one of those that are left.
+//
+// Dropping one can revive it, and so make another spare. If that goes on for too long, this starts
+// again from the objections. They have to fall anyway, so one round finds all that are spare.
 fn trimmed(attacks: Graph, goal: Size, plan: [Size]) -> List<Size> {
-  var targets = copy plan
+  var targets = copy plan, rounds = 0
   loop {
     needed = drop_spare_targets(attacks, goal, targets)
     if needed.size == targets.size { return targets }
-    targets = needed
+    rounds += 1
+    targets = if rounds == max_trimming_rounds { attacks.attackers[goal].sorted() } else { needed }
   }
 }
 

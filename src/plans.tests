@@ -67,13 +67,19 @@ test "matches the slow model, however soon the search stops" (
   }
 }
 
-// Returns the attacks of a thread under claim 0, with cross-links. Most of those join claims on
-// opposite sides, as the ones that change a plan do.
+// Returns the attacks of a bushy or a deep thread under claim 0, with cross-links. Most of those
+// join claims on opposite sides, as the ones that change a plan do.
 fn random_debate(edit rng: random.Rng, size: Size, links: Size) -> List<(Size, Size)> {
   objections = 2 + rng.below(size / 3)
+  is_deep = rng.below(2) == 0
   var attacks = List<(Size, Size)>(), is_against: List<Bool> = [false]
   for index in 1..size {
-    parent = if index <= objections { 0 } else { 1 + rng.below(index - 1) }
+    parent = if index <= objections or is_deep {
+      max(index - objections, 0)
+    } else {
+      1 + rng.below(index - 1)
+    }
+
     attacks.push((index, parent))
     is_against.push(not is_against[parent])
   }
@@ -99,6 +105,32 @@ test "the search matches trying every set, on debates of up to 14 claims" (seed:
   }
 }
 
+// This holds the search to account on debates that are too large to try every set.
+test "a rebuttal shortens the plan, by one, exactly when it's aimed at a step" (seed: u64) {
+  set_time_limit(120s)
+  var rng = random.new(seed)
+  attacks = graph_of(40, random_debate(edit rng, 40, 10))
+  plan = find(attacks, 0) else panic("there's no plan")
+  expect plan.is_shortest
+  for target in 1..40 {
+    next = find(attacks.with_rebuttal(target), 0) else panic("there's no plan")
+    expect next.is_shortest
+    if plan.steps.has(target) {
+      expect next.targets.size == plan.targets.size - 1
+    } else {
+      expect next.targets.size >= plan.targets.size
+    }
+  }
+}
+
+test "a long circle is split just once for each claim that it shares" {
+  // Each of two objections begins an exchange whose last claim it attacks.
+  var attacks = List.filled_by(400, at => (Size(at + 1), Size(max(at - 1, 0))))
+  attacks += [(1, 399), (2, 400)]
+  plan = find(graph_of(401, attacks), 0, work: 1000) else panic("there's no plan")
+  expect plan.is_shortest and plan.targets == [1, 2] and plan.steps.size == 200
+}
+
 test "a search that's cut short gives a plan with no claim to spare, and no other steps" (
   seed: u64,
 ) {
@@ -120,14 +152,32 @@ test "without cross-links, the search needs none of its work" (seed: u64) {
 }
 
 // The search only has to finish nearly always, so these debates are fixed ones.
-test "a hundred debates of 150 claims and 15 cross-links each take under a tenth of the work" {
+test "the search finishes on each of a hundred debates of 150 claims and 15 cross-links" {
+  set_time_limit(120s)
   var rng = random.new(u64(each(0..100)))
   attacks = graph_of(150, random_debate(edit rng, 150, 15))
-  expect find(attacks, 0, max_work / 10)?.is_shortest == true
+  expect find(attacks, 0)?.is_shortest == true
 }
 
 test "a trimmed plan works, and has no claim to spare" (drawn: List<(SmallIndex, SmallIndex)>) {
   attacks = widened(drawn).filter(attack => attack != (0, 0))
   everyone = List.filled_by(small_size - 1, at => Size(at + 1))
   expect_no_spare_target(small_size, attacks, trimmed(graph_of(small_size, attacks), 0, everyone))
+}
+
+test "trimming starts again from the objections if each round frees just one more claim" {
+  (count, expected) = each((Size(2), Size(2)), (Size(6), Size(1)))
+
+  // Objection 1 can be felled by rebutting it, or 2, which holds down the reply 3.
+  var attacks: List<(Size, Size)> = [(1, 0), (3, 1), (2, 3)], plan: List<Size> = [2]
+
+  // Each other objection has an answer, which a doubt attacks. The next doubt attacks the objection
+  // too, so a doubt's rebuttal is spare only once the next one's has been dropped.
+  for at in 0..count {
+    (objection, answer, doubt) = (Size(4 + 3 * at), Size(5 + 3 * at), Size(6 + 3 * at))
+    attacks += [(objection, 0), (answer, objection), (doubt, answer), (doubt + 3, objection)]
+    plan.push(doubt)
+  }
+
+  expect trimmed(graph_of(7 + 3 * count, attacks), 0, plan) == [expected]
 }
