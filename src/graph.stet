@@ -54,6 +54,14 @@ pub fn Graph.add_attacks(edit self, attacker: Size, targets: [Size]) {
 pub fn Graph.remove_attack(edit self, attacker: Size, target: Size) {
   require attacker < @size(), target < @size()
 
+  claim @size() == old @size()
+  claim every to in 0..@size() {
+    every from in 0..@size() {
+      @attackers[to].has(from)
+        == ((old @attackers)[to].has(from) and not (from == attacker and to == target))
+    }
+  }
+
   @targets[attacker].retain(other => other != target)
   @attackers[target].retain(other => other != attacker)
 }
@@ -85,16 +93,64 @@ pub fn Graph.with_rebuttal(self, target: Size) -> Graph {
   extended
 }
 
-// The rebuttal of `rebutted[at]` has the index `@size() + at`.
+// `extended` is `graph` with more claims, which aren't attacked. Between them, they attack just
+// those that are `rebutted`.
+pub spec fn adds_rebuttals(graph: Graph, rebutted: [Size], extended: Graph) -> Bool {
+  (size, total) = (graph.attackers.size, extended.attackers.size)
+  size <= total
+    and (every added in size..total {
+      every from in 0..total { not extended.attackers[added].has(from) }
+    })
+    and every to in 0..size {
+      (any added in size..total { extended.attackers[to].has(added) }) == rebutted.has(to)
+        and every from in 0..size {
+          extended.attackers[to].has(from) == graph.attackers[to].has(from)
+        }
+    }
+}
+
+// The rebuttal of `rebutted[at]` comes `at` places after the graph's own claims.
+pub spec fn rebuts_in_order(graph: Graph, rebutted: [Size], extended: Graph) -> Bool {
+  (size, total) = (graph.attackers.size, extended.attackers.size)
+  total == size + rebutted.size
+    and (every target in rebutted { target < size })
+    and every to in 0..total {
+      every from in 0..total {
+        extended.attackers[to].has(from)
+          == if from < size {
+            to < size and graph.attackers[to].has(from)
+          } else {
+            rebutted[from - size] == to
+          }
+      }
+    }
+}
+
 pub fn Graph.with_rebuttals(self, rebutted: [Size]) -> Graph {
   require rebutted.all(target => target < @size())
+
+  claim rebuts_in_order(self, rebutted, result)
 
   var extended = Graph {
     attackers: @attackers + List.filled(rebutted.size, List<Size>()),
     targets: @targets + List.filled(rebutted.size, List<Size>()),
   }
 
-  for at, target in rebutted { extended.add_attack(@size() + at, target) }
+  for at, target in rebutted {
+    invariant extended.size() == @size() + rebutted.size
+    invariant every to in 0..extended.size() {
+      every from in 0..extended.size() {
+        extended.attackers[to].has(from)
+          == if from < @size() {
+            to < @size() and @attackers[to].has(from)
+          } else {
+            from < @size() + at and rebutted[from - @size()] == to
+          }
+      }
+    }
+
+    extended.add_attack(@size() + at, target)
+  }
 
   extended
 }

@@ -2,10 +2,12 @@
 //
 // A plan is worked out from who attacks whom, and nothing else. Indexes follow numbers, so the
 // order of siblings can't change it, and nor can reopening the map.
+part proofs/plans
+
 import ./branch { Branch, Cheapest }
 import ./front { Front }
-import ./graph { Graph }
-import ./verdicts { judge }
+import ./graph { Graph, adds_rebuttals, rebuts_in_order }
+import ./verdicts { Ruling, has_verdict, is_correct, judge }
 
 // Each branch that the search splits off costs as much work as its front has claims and attacks.
 // Without cross-links, nothing is split.
@@ -22,11 +24,50 @@ const max_trimming_rounds = 3
 // `steps` has just the targets. Both lists are in ascending order.
 pub data Plan { targets: List<Size>, steps: List<Size>, is_shortest: Bool }
 
+// However the map is judged once these claims are rebutted, `stands` says whether the goal stands.
+pub spec fn predicts(attacks: Graph, rebutted: [Size], goal: Int, stands: Bool) -> Bool {
+  every extended: Graph {
+    every rulings: List<Ruling> {
+      if adds_rebuttals(attacks, rebutted, extended) and is_correct(extended, rulings) {
+        has_verdict(rulings, goal, :stands) == stands
+      }
+    }
+  }
+}
+
+spec fn needs_each(attacks: Graph, targets: [Size], goal: Int) -> Bool {
+  every at in 0..targets.size {
+    predicts(attacks, targets[..at] + targets[at + 1..], goal, false)
+  }
+}
+
+// The plan works. If the search was cut short, it would fail without any one of its targets, and
+// they're its only steps.
+pub spec fn Plan.is_sound(self, attacks: Graph, goal: Int) -> Bool {
+  predicts(attacks, @targets, goal, true)
+    and (@is_shortest or (needs_each(attacks, @targets, goal) and @steps == @targets))
+}
+
 // Returns none if the goal attacks itself. Any other can be rescued, by rebutting its attackers.
 pub fn find(attacks: Graph, goal: Size, work: Int = max_work) -> Plan? {
   require goal < attacks.size()
 
+  claim (result is none) == attacks.attackers[goal].has(goal)
+  claim if result is some(plan) { plan.is_sound(attacks, goal) }
+
   if attacks.attackers[goal].has(goal) { return none }
+  plan = propose(attacks, goal, work)
+
+  // The search isn't proved, so the judge has the last word.
+  if not rescues(attacks, plan.targets, goal) { panic("the search only finds plans that work") }
+  plan
+}
+
+fn propose(attacks: Graph, goal: Size, work: Int) -> Plan {
+  require goal < attacks.size()
+
+  claim result.is_shortest
+    or (needs_each(attacks, result.targets, goal) and result.steps == result.targets)
 
   // The small fronts go first, so that a tangle doesn't use up their share of the work.
   fronts = front.split(attacks, goal).sorted_by(each => each.size())
@@ -75,12 +116,23 @@ fn search(part: Front, edit work_left: Int) -> Cheapest {
   best
 }
 
-fn stands(attacks: Graph, goal: Size) -> Bool { judge(attacks)[goal].verdict is :stands }
+fn rescues(attacks: Graph, targets: [Size], goal: Size) -> Bool {
+  require goal < attacks.size()
+
+  claim predicts(attacks, targets, goal, result)
+
+  tried = attacks.with_rebuttals(targets)
+  rulings = judge(tried)
+  proof one_trial_is_enough(attacks, targets, tried, rulings, goal)
+  rulings[goal].verdict is :stands
+}
 
 fn try_every_set(attacks: Graph, goal: Size, candidates: [Size]) -> Plan {
+  claim result.is_shortest
+
   var sets: List<List<Size>> = [[]]
   while not sets.is_empty() {
-    plans = sets.filter(targets => stands(attacks.with_rebuttals(targets), goal))
+    plans = sets.filter(targets => rescues(attacks, targets, goal))
     if plans.first() is some(targets) {
       steps = candidates.filter(step => plans.any(plan => plan.has(step)))
       return Plan { targets, steps, is_shortest: true }
@@ -100,6 +152,10 @@ fn try_every_set(attacks: Graph, goal: Size, candidates: [Size]) -> Plan {
 // Dropping one can revive it, and so make another spare. If that goes on for too long, this starts
 // again from the objections. They have to fall anyway, so one round finds all that are spare.
 fn trimmed(attacks: Graph, goal: Size, plan: [Size]) -> List<Size> {
+  require goal < attacks.size()
+
+  claim needs_each(attacks, result, goal)
+
   var targets = copy plan, rounds = 0
   loop {
     needed = drop_spare_targets(attacks, goal, targets)
@@ -111,11 +167,30 @@ fn trimmed(attacks: Graph, goal: Size, plan: [Size]) -> List<Size> {
 
 // Takes back each rebuttal in turn, and restores it if the goal no longer stands.
 fn drop_spare_targets(attacks: Graph, goal: Size, plan: [Size]) -> List<Size> {
+  require goal < attacks.size()
+
+  claim if result.size == plan.size { needs_each(attacks, plan, goal) }
+
   var tried = attacks.with_rebuttals(plan), needed = List<Size>()
   for at, target in plan {
+    invariant needed.size <= at and tried.size() == attacks.size() + plan.size
+    invariant if needed.size == at { rebuts_in_order(attacks, plan, tried) }
+    invariant if needed.size == at {
+      every done in 0..at {
+        predicts(attacks, plan[..done] + plan[done + 1..], goal, false)
+      }
+    }
+
+    spec before = tried
     rebuttal = attacks.size() + at
     tried.remove_attack(rebuttal, target)
-    if not stands(tried, goal) {
+    rulings = judge(tried)
+    proof if needed.size == at {
+      taking_one_back(attacks, plan, at, before, tried)
+      one_trial_is_enough(attacks, plan[..at] + plan[at + 1..], tried, rulings, goal)
+    }
+
+    if rulings[goal].verdict is not :stands {
       tried.add_attack(rebuttal, target)
       needed.push(target)
     }

@@ -70,8 +70,25 @@ pub spec fn lists_targets(attacks: Graph, goal: Int, count: Int, found: [Size]) 
 // What it would take to make a claim stand. A `single` rebuttal could attack any one of its claims.
 pub type Rescue = single(List<Size>) | several(Plan) | impossible
 
-// `found` is the goal's `targets`.
+// A plan works, and is offered only if no single rebuttal would. The goal is given up on only if it
+// attacks itself.
+pub spec fn Rescue.is_right(self, attacks: Graph, goal: Int) -> Bool {
+  0 <= goal < attacks.attackers.size
+    and (every target in 0..attacks.attackers.size {
+      predicts(attacks, target, goal, self is :single(found) and found.has(target))
+    })
+    and match self {
+      :single(found) => found.size > 0
+      :several(plan) => plan.is_sound(attacks, goal)
+      :impossible => attacks.attackers[goal].has(goal)
+    }
+}
+
 pub fn Rescue.new(map: Judged, goal: Size, take found: List<Size>) -> Rescue {
+  proved require goal < map.rulings.size, lists_targets(map.graph, goal, map.rulings.size, found)
+
+  claim result.is_right(map.graph, goal)
+
   if not found.is_empty() { return :single(found) }
   :several(plans.find(map.graph, goal) else return :impossible)
 }

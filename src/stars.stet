@@ -39,13 +39,9 @@ spec fn Stars.is_goal(self, map: Judged, selected: Size?, index: Size) -> Bool {
   }
 }
 
-// A claim has a star exactly when rebutting it would make the goal stand.
+// A claim has a ★ exactly when rebutting it would make the goal stand, and any plan works.
 pub spec fn Stars.are_exact(self, map: Judged) -> Bool {
-  if @highlights is some(shown) {
-    shown.goal < map.rulings.size and every target in 0..map.rulings.size {
-      rescue.predicts(map.graph, target, shown.goal, shown.rescue.has_star(target))
-    }
-  }
+  if @highlights is some(shown) { shown.rescue.is_right(map.graph, shown.goal) }
 }
 
 // The search is the slowest thing here, so its result is kept for as long as the goal is the same.
