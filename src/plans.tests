@@ -1,6 +1,7 @@
 import random
+import ./debate { Debate }
 import ./model { SmallIndex, graph_of, slow_rescues, slow_shortest_plans, small_size, widened }
-import ./samples { parse }
+import ./samples { Step, after_steps, parse }
 
 // Returns the plan for #1, and then every step.
 fn planned(source: Str) -> (Text, Text) {
@@ -144,6 +145,25 @@ test "a search that's cut short gives a plan with no claim to spare, and no othe
   } else {
     expect plan.steps == plan.targets
   }
+}
+
+// The search reads nothing but the graph, so even where it stops is the same.
+test "neither reordering nor reopening changes the graph that's searched" (steps: List<Step>) {
+  var sample = after_steps(steps.first_items(30))
+  attacks = sample.graph()
+  for index in 0..sample.size() { sample.reorder(index, :down) }
+
+  expect sample.graph() == attacks and Debate.from_json(sample.to_json()).graph() == attacks
+}
+
+test "a map of 16 claims gets its shortest plans even if the search has no work to spend" {
+  var rng = random.new(1)
+  drawn = random_debate(edit rng, 16, 30)
+  plan = find(graph_of(16, drawn), 0, work: 0)
+  expect plan?.is_shortest == true and plan == find(graph_of(16, drawn), 0)
+
+  // One more claim is too many, which shows that the search was cut short.
+  expect find(graph_of(17, drawn + [(16, 15)]), 0, work: 0)?.is_shortest == false
 }
 
 test "without cross-links, the search needs none of its work" (seed: u64) {

@@ -1,7 +1,10 @@
 // These tests give examples of what the keys do. screen.tests tries generated sessions.
 import ./debate { Debate }
 import ./driver { Driver }
+import ./judged { Judged }
+import ./plain_map { labels }
 import ./samples { database_json, launch, nested, options, parse, slow_and_dear }
+import ./summary
 
 // Each of a long exchange's objections has a star.
 fn exchange(objections: Size) -> Debate {
@@ -356,6 +359,48 @@ test "a plan that doesn't fit on the advice line ends with a count" {
   expect driver.advice_line() == "{start}, #4, #5, #6, #7, #8, and 33 more."
   driver.press("g")
   expect driver.advice_line() == "{start}, and 38 more. (Pinned until Esc.)"
+}
+
+// Each of 60 objections has a reply that has been rebutted, and that attacks three others too.
+fn tangle() -> Debate {
+  var built = nested(List.filled_by(180, at => Size(max(at - 58, 1))))
+  for at in 0..60 {
+    for offset in [1, 7, 19] { built.toggle_link(61 + at, 1 + (at + offset) % 60) }
+  }
+
+  built
+}
+
+fn stands_after_rebutting(source: Debate, numbers: [Size]) -> Bool {
+  var tried = copy source
+  for number in numbers { _ = tried.add("rebuttal", number - 1) }
+
+  Judged.new(tried).verdict(0) is :stands
+}
+
+test "a tangle gets a plan with no claim to spare, in any order and after reopening" {
+  set_time_limit(120s)
+  var driver = Driver.new(tangle(), (200, 200))
+  page = summary.markdown(driver.state.map.value)
+  plan = page.lines().filter_map(line => {
+    Size(try (try line.strip_prefix("- Rebut #")).cut(' ').0.to_int())
+  })
+
+  advice = "Rescuing #1 takes at most {plan.size} rebuttals. Rebut {labels(plan)}."
+  expect page.contains("\n{advice}\n") and not page.contains("Other shortest")
+  expect driver.advice_line() == "☆ {advice}"
+  expect steps_shown(driver).split_text(", ").list().sorted()
+    == plan.map(number => "#{number}").sorted().map(label => label[..])
+
+  expect stands_after_rebutting(tangle(), plan)
+  for spare in plan {
+    expect not stands_after_rebutting(tangle(), plan.filter(number => number != spare))
+  }
+
+  driver.press("jJ")
+  expect driver.status_line() == "Reordered. No verdict changed."
+  reopened = Driver.new(Debate.from_json(driver.state.map.debate.to_json()), (200, 200))
+  expect driver.advice_line() == "☆ {advice}" and reopened.advice_line() == "☆ {advice}"
 }
 
 test "stars that don't fit on the advice line are counted" {

@@ -35,6 +35,13 @@ assert "rebut any one of " + ", ".join(f"#{n}" for n in range(2, SIZE + 1, 2)) +
 
 page = summarize("star", lambda n: 1)
 assert f"{SIZE - 1} standing, 1 fallen" in page and f"takes {SIZE - 1} rebuttals. Rebut #2, #3," in page
+assert page.count("\n- Rebut #") == SIZE - 1
+
+# Two long exchanges both end with an objection, so any pair of their objections is a shortest plan.
+END = SIZE // 4 * 4
+page = summarize("chains", lambda n: max(n - 2, 1) if n < END else None)
+assert "Rescuing #1 takes 2 rebuttals. Rebut #2, #3." in page
+assert "use " + ", ".join(f"#{n}" for n in range(6, END) if n % 4 > 1) + "." in page
 
 page = summarize("circle", lambda n: n - 1, lambda n: [SIZE] if n == 1 else [])
 assert f"{SIZE} undecided" in page and f"circle #{SIZE} → #{SIZE - 1} →" in page
@@ -66,3 +73,13 @@ for name, parent_of, links_of in [
         lambda n: links_of(n) if n > TOP else list(range(2, HALF + 1)) if n == HALF + 1 else [],
     )
     assert page.count("To rescue") == HALF
+
+# These have about as many cross-links as claims. A wide one has a long plan to trim, and a narrow
+# one has many single rebuttals to try first.
+for width in [10, SIZE // 7, SIZE // 3, SIZE * 9 // 10]:
+    page = summarize(
+        f"plan-{width}",
+        lambda n: max(n - width, 1),
+        lambda n: random.sample(range(2, SIZE + 1), 1),
+    )
+    assert "Rescuing #1 takes " in page
