@@ -1,6 +1,6 @@
 # Map of Objections
 
-A full-screen terminal program that works out which claims in a debate stand (✓), fall (✗) or remain undecided (?). Nest each claim under the one that it attacks, and cross-link (→) it to any others. The map gives the reasons for each verdict, and stars each place where one new rebuttal would rescue the proposal.
+A full-screen terminal program that works out which claims in a debate stand (✓), fall (✗) or remain undecided (?). Nest each claim under the one that it attacks, and cross-link (→) it to any others. The map gives the reasons for each verdict, and stars each place where one new rebuttal would rescue the proposal. If it takes several, the map gives a plan.
 
     ✗ #1 Move the orders service to Postgres
     ↳ ✓ #2 The migration needs a weekend of downtime
@@ -33,13 +33,24 @@ A number stays used once it has been given, whatever you undo or delete. The map
 | `m`, `l` | Move or cross-link this claim. Go to a target, see what would change, and press Enter. Linking again unlinks |
 | `p` | Make this claim a proposal |
 | `K` `J` | Move this claim up or down among its siblings |
-| `r` | Go to the next ★ |
-| `g` | Show the ★s that rescue this claim instead of its proposal, until Esc |
+| `r` | Go to the next ★ or ☆ |
+| `g` | Show the ★s or ☆s that rescue this claim instead of its proposal, until Esc |
 | `u`, `U` | Undo, redo |
 | `x` | Export the summary of NAME.json to NAME.summary.md, in the working folder |
 | `?`, `q` | Help, quit |
 
 `x` asks before it replaces a file, unless that holds exactly what this run last exported or what would be written now. Only `y` says yes, and it replaces whatever the file holds by then. An editor's write in the instant after the check can still be lost, and the check can't see changes that an editor hasn't saved yet.
+
+## Plans
+
+If no single rebuttal would do, the advice gives a shortest plan, as in "Rescuing #1 takes 2 rebuttals. Rebut #4, #13." Of several, it's the one with the lowest numbers, and every claim that's in any of them has a ☆. Advice that doesn't fit ends with a count of the rest. The summary gives it in full, with a line for each claim of the plan. Nothing can rescue a claim that attacks itself.
+
+Cross-links can make a shortest plan very slow to find, so the search has a limit of **5,000,000 steps** for each claim that it plans for. Whenever cross-links make it consider another case, that costs a step for each claim and attack in the part of the map that they tie together. At the limit, the advice says "takes at most 17 rebuttals". That plan still works, and would fail without any one of its claims, but there may be a shorter one. Only its own claims have a ☆.
+
+- The search always finishes on a map without cross-links, or with up to 16 claims.
+- It finished on all but one of 5,400 random debates of 150 claims and 15 cross-links, and none took more than 0.06 s.
+- With 2,000 claims and as many cross-links it usually stops early, and the advice takes about 0.3 s.
+- A summary plans for each proposal in turn, and the screen waits for an export. With 100 proposals behind one tangle, that took 2.5 s.
 
 ## What's proved
 
@@ -50,6 +61,13 @@ These hold for every map. They don't rule out a crash or an endless loop.
 - A claim stands exactly when all its attackers have fallen, and falls exactly when one of them stands. Its attackers are the claims nested directly under it or linked to it. No standing claim attacks another.
 - A claim stands or falls only on the strength of claims that were settled before it, so a circle that nothing outside settles stays undecided.
 - Reordering siblings never changes a verdict.
+
+**Plans**
+
+- A plan is offered only if no single rebuttal would rescue the claim. There's always one then, unless the claim attacks itself, in which case no rebuttals would do.
+- A plan that says "at most" would fail without any one of its claims, and only they have a ☆.
+
+That a plan works is checked on every call. That one without "at most" is the first of the shortest, which claims then have a ☆, when the search stops, and that reordering and reopening change none of this are only tested.
 
 **Changes**
 
@@ -64,12 +82,12 @@ Which change a key makes, and the order of siblings on the screen, are only test
 
 **What the screen is drawn from**
 
-- After every change, undo, redo and move of the cursor, the verdicts, the outline and the stars are those of the present map.
-- The stars are for the pinned claim, or else for the cursor's proposal, unless that stands. No pin is left on a claim that has been rescued or deleted.
-- An objection that you enter makes that claim stand if its target had a star, and otherwise doesn't.
+- After every change, undo, redo and move of the cursor, the verdicts, the outline and the ★s are those of the present map, and any plan has been checked on that map.
+- The stars and the plan are for the pinned claim, or else for the cursor's proposal, unless that stands. No pin is left on a claim that has been rescued or deleted.
+- An objection that you enter makes that claim stand if its target had a ★, and otherwise doesn't.
 - Enter makes the very map that a preview is worked out from. Comparing two maps finds exactly the claims whose verdicts differ.
 
-Drawing all this, wording the previews and notices, counting the changes that don't fit in them, and previewing the target that the cursor is on are only tested.
+Drawing all this, wording the previews, notices and advice, counting the changes or the numbers that don't fit on a line, and previewing the target that the cursor is on are only tested.
 
 **Reasons**
 
@@ -89,10 +107,10 @@ The sentences, and the rest of the summary, are only tested.
 
 ## What's checked at run time
 
-That a claim's words are one printable line, and that the cursor and the target of a change are claims that exist.
+That a claim's words are one printable line, and that the cursor and the target of a change are claims that exist. Each plan is tried with the proved judge before it's shown or exported, and one that didn't work would be a panic.
 
 ## How the rest is tested
 
-Generated sessions of keys are run beside a slow, plain model (src/screen.tests). After each gesture, the rows, marks, stars, totals and cursor on the screen have to match it, and so does each preview and notice. Those that list changes are read at every width where their wording should change. Generated maps check each change, each sentence of a reason and whole summaries against the same model. The real program is also run on a simulated machine, with crashes, a full disk, a file that's edited behind its back, and two copies at once. Scripts in test/ run the built program on large maps, and on maps behind links.
+Generated sessions of keys are run beside a slow, plain model (src/screen.tests). After each gesture, the rows, marks, stars, advice, totals and cursor on the screen have to match it, and so does each preview and notice. Those that list changes are read at every width where their wording should change. Generated maps check each change, each sentence of a reason and whole summaries against the same model. Plans are compared with trying every set of claims, on maps of up to 16. On larger ones, each claim is rebutted in turn, to see that just the ☆s shorten the plan. The real program is also run on a simulated machine, with crashes, a full disk, a file that's edited behind its back, and two copies at once. Scripts in test/ run the built program on large maps, and on maps behind links.
 
-The search for a rescue can take quadratic time, for one proposal or for all of them. The slowest shapes in test/large.py take about 0.2 s with 2,000 claims and 4 s with 10,000. The screen waits for it after each change.
+The search for ★s can take quadratic time, for one proposal or for all of them. The slowest shapes in test/large.py take about 0.3 s with 2,000 claims and 7 s with 10,000, plans included. The screen waits for it after each change.
