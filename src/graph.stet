@@ -137,7 +137,6 @@ pub fn Graph.with_rebuttals(self, rebutted: [Size]) -> Graph {
   }
 
   for at, target in rebutted {
-    invariant extended.size() == @size() + rebutted.size
     invariant every to in 0..extended.size() {
       every from in 0..extended.size() {
         extended.attackers[to].has(from)

@@ -173,7 +173,6 @@ fn drop_spare_targets(attacks: Graph, goal: Size, plan: [Size]) -> List<Size> {
 
   var tried = attacks.with_rebuttals(plan), needed = List<Size>()
   for at, target in plan {
-    invariant needed.size <= at and tried.size() == attacks.size() + plan.size
     invariant if needed.size == at { rebuts_in_order(attacks, plan, tried) }
     invariant if needed.size == at {
       every done in 0..at {
