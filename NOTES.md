@@ -1,5 +1,8 @@
 # Notes
 
+## Open question
+- Should an export run in the background? Each proposal gets the search's whole limit, so that the summary gives the screen's plan. With very many tangled proposals, the screen waits some seconds for `x`.
+
 ## Rules that must always hold
 1. A claim stands exactly when all its attackers have fallen, and falls exactly when a standing claim attacks it.
 2. A circle of attacks that nothing outside settles stays undecided. No verdict rests on itself.
