@@ -1,7 +1,7 @@
 // A slow, plain debate, written from SPEC.md and NOTES.md. It knows claims only by their numbers,
 // and shares no code with the program.
 import ./debate { Debate, Direction }
-import ./model { slow_shortest_plans, slow_verdicts }
+import ./model { slow_verdicts }
 import ./verdicts { Verdict }
 
 pub data Point { number: Size, text: Text, under: Size? = none, links: List<Size> = [] }
@@ -101,17 +101,41 @@ pub fn PlainMap.attackers(self, target: Size) -> List<Size> {
 // The list is indexed by number.
 pub fn PlainMap.verdicts(self) -> List<Verdict> { slow_verdicts(@next_number, @attacks()) }
 
-// Returns every shortest plan, lowest first. A claim with no chain of attacks to the goal can't
-// change its verdict, so it isn't tried.
-pub fn PlainMap.shortest_plans(self, goal: Size) -> List<List<Size>> {
-  var behind = Set.of([goal])
+// Returns a claim, and all that have a chain of attacks to it. No other can change its verdict.
+fn PlainMap.behind(self, number: Size) -> List<Size> {
+  attacks = @attacks()
+  var found = Set.of([number])
   for _ in @points {
-    for (attacker, target) in @attacks() {
-      if behind.has(target) { behind.add(attacker) }
+    for (attacker, target) in attacks {
+      if found.has(target) { found.add(attacker) }
     }
   }
 
-  slow_shortest_plans(@next_number, @attacks(), behind.keys().sorted(), goal)
+  found.keys()
+}
+
+// Returns every shortest plan, lowest first. While an attacker hasn't fallen, a plan needs one more
+// of the claims behind it, so this tries each of those.
+pub fn PlainMap.shortest_plans(self, goal: Size) -> List<List<Size>> {
+  (attacks, objections) = (@attacks(), @attackers(goal))
+  if objections.has(goal) { return [] }
+  behind = Map.of(objections, objection => (objection, @behind(objection)))
+
+  var sets: List<List<Size>> = [[]]
+  loop {
+    var plans = List<List<Size>>(), larger = Set<List<Size>>()
+    for set in sets {
+      marks = slow_verdicts(@next_number + 1, attacks + set.map(target => (@next_number, target)))
+      if marks[goal] is :stands { plans.push(set) }
+      left = objections.first_where(objection => marks[objection] is not :falls) else continue
+      for next in behind[left] {
+        if not set.has(next) { larger.add((set + [next]).sorted()) }
+      }
+    }
+
+    if not plans.is_empty() { return plans.sorted() }
+    sets = larger.keys()
+  }
 }
 
 // Returns the claims of all the plans, lowest first.

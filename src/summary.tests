@@ -117,6 +117,7 @@ fn expected_advice(plain: PlainMap, goal: Size) -> Text {
 }
 
 test "any summary has each proposal's reasons and rescue, and each claim once" (steps: List<Step>) {
+  set_time_limit(120s)
   map = Judged.new(after_steps(steps.first_items(12)))
   plain = PlainMap.of(map.debate)
   marks = plain.verdicts()
