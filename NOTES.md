@@ -1,7 +1,7 @@
 # Notes
 
 ## Open question
-- Should an export run in the background? Each proposal gets the search's whole limit, so that the summary gives the screen's plan. With very many tangled proposals, the screen waits some seconds for `x`.
+- Where should a merge leave a kept claim that's nested under the duplicate? It can't keep its place, since its parent would be gone, or would end up under it (rule 6). For now it takes the duplicate's place. The merge could be refused instead, as such a move is.
 
 ## Rules that must always hold
 1. A claim stands exactly when all its attackers have fallen, and falls exactly when a standing claim attacks it.
@@ -16,13 +16,15 @@
 10. The changes that a preview or a notice lists, with the number that it says are left, are exactly the verdicts that change.
 11. Rebutting all of a plan's claims really does rescue its claim. Unless it says "at most", no smaller plan exists, and one rebuttal lowers the count, by one, exactly when its target has a ☆.
 12. The screen and the summary give the same plan, and neither reordering siblings nor reopening the map changes a plan, its "at most" or which claims have a ☆.
+13. After a merge, the kept claim attacks, and is attacked by, just those other claims that either of the two did or was. No attack between other claims changes.
+14. One `u` takes back a whole merge, and `U` makes it again.
 
 ## Other rules
 - A proposal is a claim that isn't nested under another.
 - A rebuttal is one new, unchallenged claim that attacks one existing claim.
 - A claim is rescued when it stands. Becoming undecided isn't enough.
 - The search for ★s is exact on every map. It may take quadratic time on a huge map, and each proposal keeps its whole chain in the summary.
-- Stars and plans are shown for the proposal whose thread the cursor is in, whether it has fallen or is undecided. Following one into another thread pins that proposal. A pin ends when its claim is rescued or deleted.
+- Stars and plans are shown for the proposal whose thread the cursor is in, whether it has fallen or is undecided. Following one into another thread pins that proposal. A pin ends when its claim is rescued, deleted or merged into another.
 - A plan is a set of existing claims, fallen or not and in any thread, whose rebuttal would make a claim stand. It's given when no single rebuttal would do, and changes nothing in the map or its file.
 - The plan that's given is the shortest with the lowest first number, then the lowest second, and so on. Every claim of every shortest plan has a ☆, and no other.
 - Nothing can rescue a claim that attacks itself, and nothing is marked for it. Its advice line begins with ★, as every one without a plan does.
@@ -34,6 +36,11 @@
 - A claim is one line that isn't blank. Line breaks and control characters become spaces, and invisible characters can't be entered by themselves.
 - A claim can't be nested under itself or its replies. It can be cross-linked to any claim, even itself or its parent.
 - A moved claim goes last among its new siblings, and keeps its replies and links. Deleting a claim removes the links to it.
+- A merge removes the duplicate. The kept claim keeps its number, words and place, and gets the cursor. The duplicate's replies go last under it, in their order. Undo puts the cursor back on the duplicate.
+- In a merge, each link to the duplicate gives way to a new link to the kept claim, and that gets a link to the duplicate's parent and then to each of its links. New links go last, and none is added for an attack that's there by then. A reply that was already linked to the kept claim keeps that link.
+- A merge drops an attack by one of the two on the other. The kept claim attacks itself only if one of them attacked itself.
+- A kept claim that's under the duplicate, at any depth, first takes the duplicate's place among its siblings, and gets a link to its own former parent, unless that's the duplicate.
+- While the cursor is on the duplicate itself there's no preview, and Enter does what Esc does.
 - A search ignores case, and how an accent was typed. Digits, with or without #, go to that claim if there is one.
 - A preview or a notice gets one line, with changes to proposals first. If its changes don't all fit, it shows as many whole ones as fit along with ", and N more." If not even one fits that way, it's cut with ….
 - The advice gets one line. If its numbers don't all fit, it shows as many whole ones as fit along with ", and N more." and any note of a pin. If not even one fits that way, it's cut with ….
@@ -43,4 +50,5 @@
 - `x` exports at once if no file has the summary's name, or that file holds exactly what this run last exported or what would be written now. Otherwise it asks, naming the file. `y` replaces it, and Ctrl-C ends the program. Any other key says that nothing was exported, and does nothing else.
 - `x` asks about a file that it can't read, too. Only a plain, lowercase `y` is a yes. A paste counts as another key, and the mouse leaves the question open.
 - An export saves the map first, so that a crash can't free a number that it gives. If that save fails, the export still goes ahead.
+- The screen may wait for an export, in which each proposal gets the search's whole limit.
 - An export over the map itself is refused, without asking.
