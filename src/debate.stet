@@ -1,5 +1,5 @@
 // The claims of a debate, how they're nested and linked, and the ways to change them.
-part debate_json, proofs/debate, proofs/debate_json
+part debate_json, debate_merge, proofs/debate, proofs/debate_json
 
 import ./graph { Graph }
 import ./outline { Outline }
@@ -282,7 +282,7 @@ pub fn Debate.reorder(edit self, index: Size, direction: Direction) {
   }
 
   parent = @claims[index].parent
-  at = @order.find(index) else panic("every claim has a place in the order")
+  at = @place_in_order(index)
   neighbor = match direction {
     :up => @order[..at].find_last_where(other => @claims[other].parent == parent)
     :down => @order[at + 1..]
@@ -291,6 +291,10 @@ pub fn Debate.reorder(edit self, index: Size, direction: Direction) {
   }
 
   if neighbor is some(place) { @order.swap(at, place) }
+}
+
+fn Debate.place_in_order(self, index: Size) -> Size {
+  @order.find(index) else panic("every claim has a place in the order")
 }
 
 // `from` and `to` are places in the order.

@@ -71,6 +71,36 @@ test "removing a claim removes its replies and the links to them, and frees no n
   expect sample.claims.map(kept => kept.number) == [1, 4, 5, 6, 7]
 }
 
+// Merges one claim of an outline into another, by their numbers.
+fn merged(source: Str, duplicate: Size, kept: Size) -> Text {
+  var sample = parse(source)
+  index = sample.merge(duplicate - 1, kept - 1)
+  expect sample.claims[index].number == kept
+  written(sample)
+}
+
+test "a merge's new links go last, with the duplicate's parent before its links" {
+  expect merged("a\n  twin >5 >2 >4\nkept >6\nd\ne\nf >2 >1", 2, 3)
+    == "a\nkept >6 >1 >5 >3 >4\nd\ne\nf >1 >3"
+}
+
+test "a merge adds no link for an attack that's already there" {
+  expect merged("a\n  kept >4 >2\ntwin >1 >3 >4\nd >2 >3 >1", 3, 2) == "a\n  kept >4 >2\nd >2 >1"
+  expect merged("a\n  twin >1\nkept", 2, 3) == "a\nkept >1"
+  expect merged("kept\ntwin\n  c >2\n  d >1", 2, 1) == "kept\n  c\n  d >1"
+}
+
+test "a duplicate deep under the kept claim leaves a circle of attacks" {
+  expect merged("kept\n  b\n    twin\n      d", 3, 1) == "kept >2\n  b\n  d"
+}
+
+test "a kept claim that's under the duplicate takes its place, and no claim or attack is lost" {
+  expect merged("twin\n  b\n  kept\n    d\ne", 1, 3) == "kept\n  d\n  b\ne"
+  expect merged("a\n  twin\n    kept\n  d", 2, 3) == "a\n  kept\n  d"
+  expect merged("a\n  twin >6\n    c\n      kept\n        e\n  f", 2, 4)
+    == "a\n  kept >3 >6\n    e\n    c\n  f"
+}
+
 test "whatever is done, each claim is shown once, right under its parent" (steps: List<Step>) {
   sample = after_steps(steps)
   rows = Outline.new(sample).rows
@@ -115,6 +145,10 @@ test "each change does what it does to a plain list of claims" (steps: List<Step
       sample.remove(removed % size)
       plain.remove(numbers[removed % size])
     }
+    :merge(duplicate, kept) => {
+      _ = sample.merge(duplicate % size, kept % size)
+      plain.merge(numbers[duplicate % size], numbers[kept % size])
+    }
   }
 
   expect PlainMap.of(sample) == plain
@@ -144,6 +178,31 @@ test "a removal leaves the other claims and their attacks alone" (steps: List<St
   for at, was in before.claims { expect left.has(was.number) != before.is_within(at, index) }
   expect numbered_attacks(after)
     == numbered_attacks(before).filter(ends => left.has(ends.0) and left.has(ends.1))
+}
+
+test "merging any two claims pools their attacks, and changes no other" (
+  steps: List<Step>,
+  links: List<(u8, u8)>,
+) {
+  linking = links.first_items(20).map(((from, to)) => Step.link(from, to))
+  before = after_steps(steps.first_items(8) + linking)
+  for duplicate, gone in before.claims {
+    for kept, left in before.claims {
+      var after = copy before, plain = PlainMap.of(before)
+      index = after.merge(duplicate, kept)
+      plain.merge(Size(gone.number), Size(left.number))
+      expect PlainMap.of(after) == plain and after.claims[index].number == left.number
+      expect Outline.new(after).rows.size == before.size() - if duplicate == kept { 0 } else { 1 }
+
+      var pooled = Set<(Number, Number)>()
+      for (from, to) in numbered_attacks(before) {
+        ends = [from, to].map(end => if end == gone.number { left.number } else { end })
+        if ends[0] != ends[1] or from == to { pooled.add((ends[0], ends[1])) }
+      }
+
+      expect Set.of(numbered_attacks(after)) == pooled
+    }
+  }
 }
 
 test "a saved debate reads back the same" (steps: List<Step>, text: Text) {

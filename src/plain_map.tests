@@ -82,6 +82,36 @@ pub fn PlainMap.remove(edit self, number: Size) {
   for edit point in @points { point.links.retain(link => not gone.has(link)) }
 }
 
+pub fn PlainMap.merge(edit self, duplicate: Size, kept: Size) {
+  if duplicate == kept { return }
+  (attacks, gone, was) = (@attacks(), @point(duplicate), @point(kept))
+  var wanted = List<(Size, Size)>()
+  if @path(kept).has(duplicate) {
+    _ = @points.remove(@place(kept))
+    @points.insert(@place(duplicate), Point { ..was, under: gone.under })
+    if was.under is some(former) and former != duplicate { wanted.push((kept, former)) }
+  }
+
+  for reply in @points.filter(point => point.under == duplicate) {
+    if not @move(reply.number, kept) { panic("#{kept} is still under #{duplicate}") }
+  }
+
+  @remove(duplicate)
+  for (attacker, target) in attacks {
+    if attacker == kept or target == kept { continue }
+    match (attacker == duplicate, target == duplicate) {
+      (true, true) => wanted.push((kept, kept))
+      (true, false) => wanted.push((kept, target))
+      (false, true) => wanted.push((attacker, kept))
+      (false, false) => {}
+    }
+  }
+
+  for (attacker, target) in wanted {
+    if not @attacks().has((attacker, target)) { @toggle_link(attacker, target) }
+  }
+}
+
 // Each attack is an attacker and its target.
 pub fn PlainMap.attacks(self) -> List<(Size, Size)> {
   var found = List<(Size, Size)>()

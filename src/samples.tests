@@ -82,6 +82,7 @@ pub type Step =
   | move(u8, u8?)
   | reorder(u8, Direction)
   | remove(u8)
+  | merge(u8, u8)
 
 // Returns a debate that has at least one claim.
 pub fn after_steps(steps: [Step]) -> Debate {
@@ -102,6 +103,7 @@ pub fn after_steps(steps: [Step]) -> Debate {
       ) catch :under_itself {}
       :reorder(moved, direction) => built.reorder(moved % size, direction)
       :remove(removed) => built.remove(removed % size)
+      :merge(duplicate, kept) => _ = built.merge(duplicate % size, kept % size)
     }
 
     if built.size() == 0 { _ = built.add("fresh start", none) }
