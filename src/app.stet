@@ -18,7 +18,7 @@ pub type Prompt = proposal | objection | rewording | search
 
 // A claim that's waiting for the user to choose its target with the cursor.
 pub data Held { index: Size, purpose: Purpose }
-pub type Purpose = move | link
+pub type Purpose = move | link | merge
 
 type Version { debate: Frozen<Debate>, selected: Size? }
 
@@ -268,7 +268,7 @@ pub fn App.release(edit self) {
   @notice = Notice()
 }
 
-// Moves or links the held claim to the one under the cursor.
+// Moves, links or merges the held claim, with the one under the cursor as its target.
 pub fn App.place(edit self) {
   // The map becomes the one that `preview` describes, or stays as it is if that's a refusal.
   claim if old @held is some(held) and old @selected is some(target) {
@@ -282,21 +282,26 @@ pub fn App.place(edit self) {
   done = match held.purpose {
     :move => "Moved."
     :link => if @map.debate.claims[held.index].links.has(target) { "Unlinked." } else { "Linked." }
+    :merge => "Merged {@map.debate.label(held.index)} into {@map.debate.label(target)}."
   }
 
-  @change_selected(done, (edit draft, _) => held.apply(edit draft, target))
+  @change(done, (edit draft) => held.apply(edit draft, target))
 }
 
-fn Held.apply(self, edit draft: Debate, target: Size) {
+// Returns the claim to select afterward.
+fn Held.apply(self, edit draft: Debate, target: Size) -> Size {
   match @purpose {
     :move => draft.move(@index, target)
     :link => draft.toggle_link(@index, target)
+    :merge => return draft.merge(@index, target)
   }
+
+  @index
 }
 
 fn Held.outcome(self, source: Debate, target: Size) -> Debate {
   var draft = copy source
-  @apply(edit draft, target)
+  _ = @apply(edit draft, target)
   draft
 }
 
@@ -304,8 +309,9 @@ fn Held.outcome(self, source: Debate, target: Size) -> Debate {
 pub fn App.status(self) -> Notice {
   (some(held), some(target)) = (@held, @selected) else return @notice
 
-  // A claim can be linked to itself, but a move has no target until the cursor leaves it.
-  if held.purpose is :move and target == held.index { return @notice }
+  // A claim can be linked to itself, but a move or a merge has no target until the cursor leaves
+  // it.
+  if held.purpose is not :link and target == held.index { return @notice }
   preview = @preview(held, target)
 
   // Only a search can leave a notice while a claim is held, so there are no changes in it.

@@ -13,6 +13,7 @@ pub const guide: List<(Text, Text)> = [
   ("m", "Move this claim under another"),
   ("p", "Make this claim a proposal"),
   ("l", "Cross-link this claim to another, or unlink it"),
+  ("M", "Merge this duplicate into the claim to keep"),
   ("K J", "Move this claim up or down among its siblings"),
   ("r", "Go to the next ★, where one rebuttal would rescue,"),
   ("", "or ☆, a step in a plan that takes several"),
@@ -29,6 +30,7 @@ pub fn browse(edit state: App) {
   if ui.is_pressed(:char('d')) { state.delete() }
   if ui.is_pressed(:char('m'), help: "move") { state.hold(:move) }
   if ui.is_pressed(:char('l'), help: "link") { state.hold(:link) }
+  if ui.is_pressed(:char('M')) { state.hold(:merge) }
   if ui.is_pressed(:char('p')) { state.make_proposal() }
   if ui.is_pressed(:char('K')) { state.reorder(:up) }
   if ui.is_pressed(:char('J')) { state.reorder(:down) }

@@ -52,6 +52,20 @@ test "a change is saved as it's made, and the map reopens after a kill" with sce
   })
 }
 
+test "a merge is saved, and the map reopens that way" with scenarios {
+  scenarios.run(main, autostart: false, () => {
+    write_file("map.json", samples.parse("Buy\n  Dear\nRent\n  Costly\n    No").to_json())
+    first = start()
+    press(first, "/costly\rM/dear\r\r", "Merged #4 into #2. Now #1 stands, #2 falls.")
+    quit(first)
+    expect saved_outline() == "Buy\n  Dear >3\n    No\nRent"
+
+    second = start()
+    press(second, "", "✗ #2 Dear → #3")
+    quit(second)
+  })
+}
+
 test "the last change is saved at q or Ctrl-C" with scenarios {
   (key, exit_code) = each(("q", 0), ("\x03", 130))
   scenarios.run(main, autostart: false, () => {

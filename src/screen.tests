@@ -20,6 +20,7 @@ type Gesture =
   | reorder(Direction)
   | move(u8, Detour?, Ending)
   | link(u8, Detour?, Ending)
+  | merge(u8, Detour?, Ending)
   | detour(Detour)
   | undo
   | redo
@@ -78,7 +79,7 @@ fn Trial.perform(edit self, gesture: Gesture) {
       self = Trial { ..reopened, now: Snapshot { map: next.map, cursor: rows.first() } }
     }
     // On an empty map, every other key does nothing.
-    (_, none) => @driver.press("/aedpKJmlgrjk\r\x1b")
+    (_, none) => @driver.press("/aedpKJmlMgrjk\r\x1b")
     (:go(choice), some(_)) => @go(rows[choice % rows.size])
     (:step(direction), some(cursor)) => {
       @driver.press(if direction is :up { "k" } else { "j" })
@@ -121,6 +122,19 @@ fn Trial.perform(edit self, gesture: Gesture) {
       next.map.toggle_link(cursor, target)
       done = if next.map.point(cursor).links.has(target) { "Linked." } else { "Unlinked." }
       @place(notice, done, next, ending)
+    }
+    (:merge(choice, detour, ending), some(cursor)) => {
+      target = rows[choice % rows.size]
+      notice = @hold("M", target, detour)
+      if target == cursor {
+        @expect_notice(notice.trim_end())
+        @let_go(ending)
+        @expect_notice("")
+      } else {
+        next.map.merge(cursor, target)
+        next.cursor = target
+        @place(notice, "Merged #{cursor} into #{target}.", next, ending)
+      }
     }
     (:detour(detour), some(cursor)) => @take_detour(detour, cursor)
     (:pin, some(cursor)) => {
@@ -199,9 +213,13 @@ fn Trial.place(edit self, notice: Str, done: Str, next: Snapshot, ending: Ending
 fn Trial.refuse(edit self, notice: Str, ending: Ending) {
   refusal = "A claim can't be nested under itself or its own replies. Use a cross-link."
   if @now.cursor != @held { @expect_notice(notice + refusal) }
+  @let_go(ending)
+  if ending is :enter { @expect_notice(refusal) }
+}
+
+fn Trial.let_go(edit self, ending: Ending) {
   @now.cursor = @held.take()
   @driver.press(if ending is :enter { "\r" } else { "\x1b" })
-  if ending is :enter { @expect_notice(refusal) }
 }
 
 // Keys that change nothing leave nothing to undo.
@@ -378,6 +396,7 @@ test "the screen agrees with the model through a long session" (seed: u64) {
       growth,
       growth,
       growth,
+      growth,
       :reword,
       :delete,
       :promote,
@@ -388,6 +407,8 @@ test "the screen agrees with the model through a long session" (seed: u64) {
       :link(choice, none, :enter),
       :link(choice, detour, :enter),
       :link(choice, detour, :escape),
+      :merge(choice, none, :enter),
+      :merge(choice, detour, :escape),
       :detour(detour),
       :undo,
       :undo,

@@ -87,6 +87,7 @@ fn outline_title(state: App) -> Text {
   match held.purpose {
     :move => "Move {subject} under which claim?"
     :link => "Link {subject} to which claim? Choose a linked one to unlink it"
+    :merge => "Merge {subject} into which claim?"
   }
 }
 

@@ -33,8 +33,13 @@ test "a claim is reworded from its present text" {
 }
 
 test "each prompt names the claim that it's about, once a deletion has left a gap" {
-  (key, title) =
-    each(("a", "Objection to #4"), ("e", "Reword #4"), ("m", "Move #4"), ("l", "Link #4"))
+  (key, title) = each(
+    ("a", "Objection to #4"),
+    ("e", "Reword #4"),
+    ("m", "Move #4"),
+    ("l", "Link #4"),
+    ("M", "Merge #4"),
+  )
   var driver = Driver.new(launch())
   driver.press("jdj{key}")
   (_, some(below)) = driver.screen.cut_text(title) else panic("there's no {title}")
@@ -124,6 +129,95 @@ test "a link from a claim to itself shows its effect before it's made" {
   expect driver.screen.contains("Linked. Now #1 is undecided.")
 }
 
+fn entered_twice() -> Debate { parse("Buy it\n  Too dear\n  It costs too much") }
+
+test "once a duplicate is merged, one rebuttal will do" {
+  var driver = Driver.new(entered_twice())
+  expect driver.advice_line() == "☆ Rescuing #1 takes 2 rebuttals. Rebut #2, #3."
+  driver.press("jjMk")
+  expect driver.screen.contains("Merge #3 into which claim?")
+  expect driver.status_line() == "If you press Enter, no verdict changes."
+  driver.press("\r")
+  expect driver.status_line() == "Merged #3 into #2. No verdict changed."
+  expect driver.outline() == "Buy it\n  Too dear" and driver.cursor_label() == "#2"
+  expect driver.advice_line() == "★ To rescue #1, rebut #2."
+}
+
+test "Esc, or Enter on the duplicate itself, merges nothing" {
+  var driver = Driver.new(entered_twice())
+  driver.press("jjM" + each("k\x1b", "\r", "kj\r"))
+  expect driver.state.map.debate == entered_twice() and not driver.state.is_unsaved
+  expect driver.state.held is none and driver.cursor_label() == "#3"
+}
+
+fn rows_shown(driver: Driver) -> Text {
+  panel = driver.screen.cut_text("╭ Why").0
+  panel.lines().filter_map(row => row.words().first_where(word => word.starts_with("#"))).join(", ")
+}
+
+test "a merge brings the replies along, ends the duplicate's pin, and is one step for undo" {
+  merged = "#1, #2, #5, #7, #4, #6, #8"
+  var driver = Driver.new(nested([1, 1, 3, 2, 3, 5, 6]))
+  driver.press("/#3\rg")
+  expect driver.state.stars.pin == 3
+  driver.press("M/#2\r\r")
+  expect driver.status_line() == "Merged #3 into #2. Now #1 stands, #2 falls."
+  expect rows_shown(driver) == merged
+  expect driver.state.stars.pin is none and driver.advice_line() == ""
+  driver.press("u")
+  expect rows_shown(driver) == "#1, #2, #5, #7, #3, #4, #6, #8" and driver.screen.contains("✗ #1 ")
+  driver.press("U")
+  expect rows_shown(driver) == merged
+  expect rows_shown(Driver.new(Debate.from_json(driver.state.map.debate.to_json()))) == merged
+}
+
+test "a pin on the kept claim outlasts a merge, and the duplicate's number stays used" {
+  var driver = Driver.new(parse("twin\nkept\n  c\nlast twin"))
+  driver.press("jgkMj\r/#4\rM/#2\r\r")
+  expect driver.advice_line() == "★ To rescue #2, rebut #3. (Pinned until Esc.)"
+  driver.press("nNew\r")
+  expect driver.cursor_label() == "#5"
+}
+
+test "a duplicate in another thread leaves a link to its parent" {
+  var driver = Driver.new(parse("a\nb"))
+  driver.press("akept\r/#2\ratwin\r/#3\rae\r")
+  driver.press("/#4\rM/#3\r")
+  expect driver.status_line() == "If you press Enter, #2 stands."
+  driver.press("\r")
+  expect driver.outline() == "a\n  kept >2\n    e\nb" and driver.screen.contains("#3 kept → #2")
+}
+
+test "links to and from a duplicate pass to the kept claim" {
+  var driver = Driver.new(parse("a\n  kept\n  twin"))
+  driver.press("jad\rl/#3\r\rne\rl/#3\r\rnf\r/#3\rl/#6\r\r")
+  expect driver.outline() == "a\n  kept\n    d >3\n  twin >6\ne >3\nf"
+  driver.press("M/#2\r\r")
+  expect driver.outline() == "a\n  kept >6\n    d\ne >2\nf"
+  expect driver.status_line() == "Merged #3 into #2. No verdict changed."
+}
+
+test "a claim that's merged into its parent no longer attacks it" {
+  var driver = Driver.new(parse("a\n  kept\n    twin"))
+  driver.press("jjMk\r")
+  expect driver.status_line() == "Merged #3 into #2. Now #1 falls, #2 stands."
+  expect driver.outline() == "a\n  kept"
+}
+
+test "two proposals that attack each other merge into one that doesn't attack itself" {
+  var driver = Driver.new(parse("kept >2\ntwin >1\n  c"))
+  driver.press("jMk\r")
+  expect driver.outline() == "kept\n  c" and driver.screen.contains("✗ #1 kept")
+  expect not summary.markdown(driver.state.map.value).contains("#2")
+}
+
+test "a duplicate that attacks itself makes the kept claim do so" {
+  var driver = Driver.new(parse("a\n  kept\n  twin >3"))
+  driver.press("jjMk\r")
+  expect driver.outline() == "a\n  kept >2"
+  expect driver.screen.contains("? #1 a") and driver.screen.contains("? #2 kept → #2")
+}
+
 test "siblings are reordered, and an objection can become a proposal" {
   var driver = Driver.new(parse("a\n  b\n  c"))
   driver.press("jJ")
@@ -156,7 +250,7 @@ test "a claim that's redone keeps its number, and one that's undone doesn't free
 
 test "any keys leave the cursor on a claim, and can all be undone" (choices: List<u8>) {
   gestures = [
-    "nx\r", "ay\r", "ez\r", "d", "m", "l", "p", "j", "k", "J", "K", "u", "U", "\r", "\x1b",
+    "nx\r", "ay\r", "ez\r", "d", "m", "l", "M", "p", "j", "k", "J", "K", "u", "U", "\r", "\x1b",
   ]
   var driver = Driver.new(launch(), (40, 12))
   for choice in choices.first_items(30) {
@@ -482,7 +576,7 @@ test "the help fits a standard screen, and keys don't reach the map behind it" {
   var driver = Driver.new(launch())
   driver.press("?d")
   for (_, meaning) in keys.guide { expect driver.screen.contains(meaning) }
-  expect driver.screen.contains("☆, a step in a plan")
+  expect driver.screen.contains("☆, a step in a plan") and driver.screen.contains("M        Merge")
   driver.press("\x1b")
   expect driver.state.mode is :browsing and driver.state.map.debate == launch()
 }
