@@ -276,6 +276,11 @@ pub fn App.place(edit self) {
       and if held.outcome(old @map.debate, target) fails _ { @map.debate == old @map.debate }
   }
 
+  // However much it changes, it's one step for undo.
+  claim if @map.debate != old @map.debate {
+    @past.size == old @past.size + 1 and @past[old @past.size].debate.value == old @map.debate
+  }
+
   held = @held else return
   target = @selected else return
   @release()

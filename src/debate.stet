@@ -1,5 +1,5 @@
 // The claims of a debate, how they're nested and linked, and the ways to change them.
-part debate_json, debate_merge, proofs/debate, proofs/debate_json
+part debate_json, debate_merge, proofs/debate, proofs/debate_json, proofs/debate_merge
 
 import ./graph { Graph }
 import ./outline { Outline }
