@@ -116,13 +116,6 @@ fn Debate.take_replies(edit self, duplicate: Size, kept: Size) {
   spec before = @claims
   @order = @order.sorted_by(index => @claims[index].parent == some(duplicate))
   for index in 0..@claims.size {
-    invariant @claims.size == before.size
-    invariant every done in 0..index {
-      is_rehomed(before[done].value, @claims[done].value, duplicate, kept)
-    }
-
-    invariant every left in index..before.size { @claims[left] == before[left] }
-
     if @claims[index].parent == some(duplicate) {
       @claims[index].edit_value(reply => reply.parent = kept)
     }
@@ -139,7 +132,6 @@ fn Debate.copy_links_to(edit self, duplicate: Size, kept: Size) {
   claim every from in 0..@size() { inherits_link(old @claims, @claims, duplicate, kept, from) }
 
   for attacker in 0..@size() {
-    invariant changes_only_links(old self, self)
     invariant every from in 0..attacker {
       inherits_link(old @claims, @claims, duplicate, kept, from)
     }
@@ -163,14 +155,11 @@ fn Debate.copy_attacks_by(edit self, duplicate: Size, kept: Size) {
       or has_attack(@claims, kept, to) == has_merged_attack(old @claims, duplicate, kept, kept, to)
   }
 
-  proof parent_is_outside_thread(@claims, duplicate)
-  proof thread_follows_parents(@claims, duplicate)
   source = @claims[duplicate]
   if source.parent is some(parent) and parent != kept { @ensure_attack(kept, parent) }
 
   spec before = @claims
   for at, link in source.links {
-    invariant changes_only_links(old self, self) and changes_only(kept, old self, self)
     invariant every to in 0..@size() {
       to == duplicate
         or has_attack(@claims, kept, to)

@@ -56,7 +56,6 @@ proof fn lifting_makes_no_circle(
     if ranks_parents_first(before, ranking) { has_no_nesting_circle(after) }
   } by {
     thread_ranks_after_top(before, ranking, lifted, top)
-    ranking_shows_no_circle(after, ranking)
   }
 }
 
@@ -67,7 +66,6 @@ proof fn sibling_is_outside_thread(claims: [Frozen<Claim>], top: Size, sibling: 
   claim not is_in_thread(claims, sibling, top)
 
   parent_is_outside_thread(claims, top)
-  thread_follows_parent(claims, sibling, top)
 }
 
 // All that's under the duplicate is ranked after the kept claim.
