@@ -31,6 +31,7 @@ A number stays used once it has been given, whatever you undo or delete. The map
 | `n`, `a` | Enter a new proposal, or an attack on this claim |
 | `e`, `d` | Reword this claim, or delete it and all that's under it |
 | `m`, `l` | Move or cross-link this claim. Go to a target, see what would change, and press Enter. Linking again unlinks |
+| `M` | Merge this duplicate into another claim. Go to the one to keep, see what would change, and press Enter |
 | `p` | Make this claim a proposal |
 | `K` `J` | Move this claim up or down among its siblings |
 | `r` | Go to the next ★ or ☆ |
@@ -40,6 +41,12 @@ A number stays used once it has been given, whatever you undo or delete. The map
 | `?`, `q` | Help, quit |
 
 `x` asks before it replaces a file, unless that holds exactly what this run last exported or what would be written now. Only `y` says yes, and it replaces whatever the file holds by then. An editor's write in the instant after the check can still be lost, and the check can't see changes that an editor hasn't saved yet.
+
+## Merging
+
+If a point was entered twice, press `M` on the duplicate, and choose the claim to keep. That keeps its number, words and place. The duplicate goes, and its replies go last under the kept claim. Links to the duplicate become links to the kept claim, which also gets a link to each claim that the duplicate attacked. New links go last, and none is added for an attack that's already there. An attack by one of the two on the other is dropped. One `u` takes it all back.
+
+A kept claim that's nested under the duplicate, at any depth, can't stay there. It takes the duplicate's place, and a link keeps its attack on its former parent, unless that was the duplicate.
 
 ## Plans
 
@@ -74,16 +81,19 @@ That a plan works is checked on every call. That one without "at most" is the fi
 - After any change, and in any file that's opened, the outline has each claim exactly once, under its parent. No claim is nested under itself, no link dangles, and no two claims share a number.
 - A move is refused only if it would nest a claim under itself or its replies, and then it changes nothing. Otherwise it changes that one claim's parent, and no other claim.
 - Adding, rewording and linking change just the one claim. Deleting removes exactly a claim and all that's under it, and the rest keep their numbers, their words and their attacks on each other.
+- Merging removes just the duplicate, and the rest keep their numbers and words. The kept claim attacks, and is attacked by, just those other claims that either of the two did or was. It attacks itself exactly when one of them attacked itself, and no attack between other claims changes. Merging a claim into itself changes nothing.
+- A merge nests the duplicate's replies under the kept claim, which gets the duplicate's parent if it was under the duplicate. No other claim's parent changes.
+- A move, a link or a merge that changes the map is one step for undo.
 - Reordering swaps a claim with its nearest sibling on that side, if it has one.
 - Undo and redo each go one step, and lose no version's claims, numbers, words, nesting, links or order. Undo can always reach those of the map that was opened.
 - A new claim takes the next free number, which is above every claim's and never goes back, whatever is undone, redone or deleted.
 
-Which change a key makes, and the order of siblings on the screen, are only tested.
+Which change a key makes, and the order of siblings on the screen, are only tested. So are the order of links after a merge, and that it adds none for an attack that nesting already makes.
 
 **What the screen is drawn from**
 
 - After every change, undo, redo and move of the cursor, the verdicts, the outline and the ★s are those of the present map, and any plan has been checked on that map.
-- The stars and the plan are for the pinned claim, or else for the cursor's proposal, unless that stands. No pin is left on a claim that has been rescued or deleted.
+- The stars and the plan are for the pinned claim, or else for the cursor's proposal, unless that stands. No pin is left on a claim that has been rescued, deleted or merged into another.
 - An objection that you enter makes that claim stand if its target had a ★, and otherwise doesn't.
 - Enter makes the very map that a preview is worked out from. Comparing two maps finds exactly the claims whose verdicts differ.
 
@@ -113,4 +123,4 @@ That a claim's words are one printable line, and that the cursor and the target 
 
 Generated sessions of keys are run beside a slow, plain model (src/screen.tests). After each gesture, the rows, marks, stars, advice, totals and cursor on the screen have to match it, and so does each preview and notice. Those that list changes are read at every width where their wording should change. Generated maps check each change, each sentence of a reason and whole summaries against the same model. Plans are compared with trying every set of claims, on maps of up to 16. On larger ones, each claim is rebutted in turn, to see that just the ☆s shorten the plan. The real program is also run on a simulated machine, with crashes, a full disk, a file that's edited behind its back, and two copies at once. Scripts in test/ run the built program on large maps, and on maps behind links.
 
-The search for ★s can take quadratic time, for one proposal or for all of them. The slowest shapes in test/large.py take about 0.3 s with 2,000 claims and 7 s with 10,000, plans included. The screen waits for it after each change.
+The search for ★s can take quadratic time, for one proposal or for all of them. The slowest shapes in test/large.py take about 0.3 s with 2,000 claims and 7 s with 10,000, plans included. The screen waits for it after each change. Apart from that search, opening a map of 10,000 claims, merging two and saving takes up to about a second.
