@@ -61,7 +61,7 @@ Cross-links can make a shortest plan very slow to find, so the search has a limi
 
 ## What's proved
 
-These hold for every map. They don't rule out a crash or an endless loop.
+These hold for every map. They don't rule out a crash or an endless loop, and they don't cover the keys. That each key is read, and makes the change that you asked for, is only tested.
 
 **Verdicts**
 
@@ -74,7 +74,7 @@ These hold for every map. They don't rule out a crash or an endless loop.
 - A plan is offered only if no single rebuttal would rescue the claim. There's always one then, unless the claim attacks itself, in which case no rebuttals would do.
 - A plan that says "at most" would fail without any one of its claims, and only they have a ☆.
 
-That a plan works is checked on every call. That one without "at most" is the first of the shortest, which claims then have a ☆, when the search stops, and that reordering and reopening change none of this are only tested.
+That a plan works is checked on every call. The rest is only tested: that a plan without "at most" is the shortest with the lowest numbers, which claims then have a ☆, when the search stops, and that reordering and reopening change none of this.
 
 **Changes**
 
@@ -88,13 +88,13 @@ That a plan works is checked on every call. That one without "at most" is the fi
 - Undo and redo each go one step, and lose no version's claims, numbers, words, nesting, links or order. Undo can always reach those of the map that was opened.
 - A new claim takes the next free number, which is above every claim's and never goes back, whatever is undone, redone or deleted.
 
-Which change a key makes, and the order of siblings on the screen, are only tested. So are the order of links after a merge, and that it adds none for an attack that nesting already makes.
+The order of siblings on the screen is only tested. So are the order of links after a merge, and that it adds none for an attack that nesting already makes.
 
 **What the screen is drawn from**
 
 - After every change, undo, redo and move of the cursor, the verdicts, the outline and the ★s are those of the present map, and any plan has been checked on that map.
 - The stars and the plan are for the pinned claim, or else for the cursor's proposal, unless that stands. No pin is left on a claim that has been rescued, deleted or merged into another.
-- An objection that you enter makes that claim stand if its target had a ★, and otherwise doesn't.
+- An objection that you enter rescues the claim that the stars are for exactly when its target had a ★.
 - Enter makes the very map that a preview is worked out from. Comparing two maps finds exactly the claims whose verdicts differ.
 
 Drawing all this, wording the previews, notices and advice, counting the changes or the numbers that don't fit on a line, and previewing the target that the cursor is on are only tested.
@@ -111,7 +111,7 @@ The sentences, and the rest of the summary, are only tested.
 
 - What's saved is a valid map, and reopens with the same claims, nesting, links and next number. Turning it into JSON and back, and the order of siblings, are only tested.
 - A changed map counts as unsaved until that very map has been written to its file. A save is tried before each export of it. That one is also tried soon, and at exit, is only tested.
-- A save replaces a file only if, when it looks, that holds what the program remembers reading or writing. That it remembers rightly is only tested. Two copies of this program take turns, but an editor's write in the instant after that look can be lost.
+- A save replaces a file only if, when it looks, that holds what the program remembers reading or writing. That it remembers rightly, and that two copies of this program take turns to save, are only tested. An editor's write in the instant after that look can be lost.
 - Unless it's confirmed, an export replaces a file only if, when it looks, that holds the same text or the last that the program remembers exporting. Only an answer of yes confirms an export, and only one. That `y` alone is a yes, that the question is asked just when it should be, and that an export spares the map are only tested.
 - Nothing else writes to a file but the copy of an unsaved map, which only creates a new one. That the copy is made, and its name, are only tested.
 
