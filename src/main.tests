@@ -589,6 +589,25 @@ test "Alt-D edits the prompt, and isn't read as Esc and a deletion" with scenari
   })
 }
 
+// The proposals are #1 and #3, with #2 under #1.
+fn small_map() -> Text { samples.parse("Point 1\n  Point 2\nPoint 3").to_json() }
+
+test "an Esc isn't lost when the next key arrives with it" with scenarios {
+  (keys, expected) = each(
+    ("\x1baBudget\r", "Point 1\n  Point 2\n  Budget\nPoint 3"),
+    ("e oops\x1bnHi\r", "Point 1\n  Point 2\nPoint 3\nHi"),
+    ("Mj\x1bnHi\r", "Point 1\n  Point 2\nPoint 3\nHi"),
+    ("none two\x1bb\x1bdthree\r", "Point 1\n  Point 2\nPoint 3\none three"),
+  )
+  scenarios.run(main, autostart: false, () => {
+    write_file("map.json", small_map())
+    process = start()
+    press(process, keys, "#4 ")
+    quit(process)
+    expect saved_outline() == expected
+  })
+}
+
 test "a crash or a failing disk leaves the old map or the new one" with scenarios {
   scenarios.run(main, autostart: false, () => {
     write_file("map.json", samples.parse("Ship").to_json())
