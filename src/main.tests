@@ -608,6 +608,55 @@ test "an Esc isn't lost when the next key arrives with it" with scenarios {
   })
 }
 
+// Types each burst at once, with a pause after it. Returns the last screen and the map's file.
+fn after_bursts(bursts: [Text]) -> (Text, Text?) {
+  write_file("map.json", small_map())
+  remove_file("map.summary.md")
+  process = start()
+  for burst in bursts {
+    process.type_text(burst)
+    wait(100ms)
+  }
+
+  shown = screen(process)
+  process.type_text("\x03")
+  expect process.wait_for_exit(1s) == 130
+  (shown, read_file("map.json"))
+}
+
+// Every key that has a job but those that end or stop the program, and a few that have none.
+const all_keys: List<Text> = "naedmlMpKJrgxyuUkj/?bf 2é\r\t\x7f\x01\x17".chars.map(key => "{key}")
+  + ["\x1b[A", "\x1b[B", "\x1bOB", "\x1b[D", "\x1b[1;3D", "\x1b[F", "\x1b[3~", "\x1b[6~"]
+  + ["\x1b[<0;9;4M\x1b[<0;9;4m", "\x1b[200~pasted\x1bd\x1b[201~"]
+
+// README.md names these. In a prompt, they can't be told from Alt keys if they follow Esc at once.
+const editing_keys: List<Text> = ["b", "f", "d", "\x7f"]
+
+test "Esc and any key do the same together as apart, wherever they're pressed" with scenarios {
+  set_time_limit(120s)
+  (before, is_typing) = each(("g", false), ("jMj", false), ("?", false), ("e two", true))
+  key = each(all_keys)
+  scenarios.run(main, autostart: false, () => {
+    if is_typing and editing_keys.has(key) { return }
+    expect after_bursts([before, "\x1b{key}", "aHi\r"])
+      == after_bursts([before, "\x1b", key, "aHi\r"])
+  })
+}
+
+test "any keys do the same in one burst as one at a time" (drawn: List<(Bool, u8)>) with scenarios {
+  set_time_limit(120s)
+  var keys = List<Text>()
+  for (follows_escape, choice) in drawn.first_items(12) {
+    key = all_keys[choice % all_keys.size]
+    if follows_escape and not editing_keys.has(key) { keys.push("\x1b") }
+    keys.push(key)
+  }
+
+  scenarios.run(main, autostart: false, () => {
+    expect after_bursts([keys.join("")]) == after_bursts(keys)
+  })
+}
+
 test "a crash or a failing disk leaves the old map or the new one" with scenarios {
   scenarios.run(main, autostart: false, () => {
     write_file("map.json", samples.parse("Ship").to_json())
