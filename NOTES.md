@@ -18,6 +18,7 @@
 12. The screen and the summary give the same plan, and neither reordering siblings nor reopening the map changes a plan, its "at most" or which claims have a ☆.
 13. After a merge, the kept claim attacks, and is attacked by, just those other claims that either of the two did or was. No attack between other claims changes.
 14. One `u` takes back a whole merge, and `U` makes it again.
+15. My keys do the same however fast they arrive, but for those that README.md names.
 
 ## Other rules
 - A proposal is a claim that isn't nested under another.

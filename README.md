@@ -40,6 +40,11 @@ A number stays used once it has been given, whatever you undo or delete. The map
 | `x` | Export the summary of NAME.json to NAME.summary.md, in the working folder |
 | `?`, `q` | Help, quit |
 
+Keys do the same however fast they arrive, and Esc and the key after it are two keys. So Alt and a key is Esc and then that key. These are the exceptions, since a terminal sends the same for both:
+
+- While you're typing, Esc and then `b`, `f`, `d` or Backspace (or Ctrl-H), if they arrive together, are Alt-b, Alt-f, Alt-d or Alt-Backspace. Those move or cut by a word. Anywhere else, Alt-d is Esc and `d`, which deletes.
+- Esc and then `[`, `O`, `]`, `P` or `_`, if they arrive together, may be read with what follows as an arrow or the like, a click, a paste or a reply from the terminal.
+
 `x` asks before it replaces a file, unless that holds exactly what this run last exported or what would be written now. Only `y` says yes, and it replaces whatever the file holds by then. An editor's write in the instant after the check can still be lost, and the check can't see changes that an editor hasn't saved yet.
 
 ## Merging

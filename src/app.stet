@@ -136,15 +136,20 @@ pub fn App.pin_goal(edit self) {
   @set_pin(@map.debate.claims[index].number)
 }
 
-pub fn App.unpin_goal(edit self) { @set_pin(none) }
-
 fn App.set_pin(edit self, pin: debate.Number?) {
   @stars = Stars { ..@stars, pin }.updated(@map.value, @outline.value, @selected)
 }
 
 pub fn App.open_help(edit self) { @mode = :help }
 
-pub fn App.close_dialog(edit self) { @mode = :browsing }
+// Backs out of one thing: a dialog, or else a held claim, or else a pin.
+pub fn App.escape(edit self) {
+  match @mode {
+    :browsing => if @held is none { @set_pin(none) } else { @release() }
+    :typing(_) | :help => @mode = :browsing
+    :confirming_export(_) => @answer_export(false)
+  }
+}
 
 pub fn App.request_export(edit self) { @export_request = :unconfirmed }
 
@@ -262,7 +267,7 @@ pub fn App.hold(edit self, purpose: Purpose) {
 }
 
 // Lets go of the held claim with nothing changed, and puts the cursor back on it.
-pub fn App.release(edit self) {
+fn App.release(edit self) {
   held = @held.take() else return
   @select(held.index)
   @notice = Notice()

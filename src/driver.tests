@@ -3,6 +3,7 @@ import extra/term_ui as ui
 import extra/tui { Color, Run }
 import ./app { App }
 import ./debate { Debate }
+import ./keyboard { Keyboard }
 import ./samples { written }
 import ./view
 
@@ -22,7 +23,8 @@ pub fn Driver.new(source: Debate, size: (Int, Int) = (80, 24)) -> Driver {
 }
 
 pub fn Driver.press(edit self, typed: Str) {
-  @session.send_keys(typed, uses_alt: false)
+  var keys = Keyboard.new()
+  @session.send_keys(concat([keys.push(typed), keys.flush()]).utf8_lossy())
   edit state = @state
   frame = @session.render((edit provider) => with ui.View = edit provider { view.show(edit state) })
   @screen = frame.text()

@@ -36,7 +36,7 @@ pub fn browse(edit state: App) {
   if ui.is_pressed(:char('J')) { state.reorder(:down) }
   if ui.is_pressed(:char('r'), help: "go to ★") { state.go_to_highlight() }
   if ui.is_pressed(:char('g')) { state.pin_goal() }
-  if ui.is_pressed(:escape) { state.unpin_goal() }
+  if ui.is_pressed(:escape) { state.escape() }
   if ui.is_pressed(:char('x'), help: "export") { state.request_export() }
   if ui.is_pressed(:char('u')) { state.undo() }
   if ui.is_pressed(:char('U')) { state.redo() }
@@ -45,8 +45,19 @@ pub fn browse(edit state: App) {
 
 pub fn choose_target(edit state: App) {
   if ui.is_pressed(:enter, help: "choose") { state.place() }
-  if ui.is_pressed(:escape, help: "cancel") { state.release() }
+  if ui.is_pressed(:escape, help: "cancel") { state.escape() }
   navigate(edit state)
+}
+
+// Outside a prompt, the Alt keys that edit one are Esc and then that key. Only d has a job there.
+pub fn split_editing_keys(edit state: App) {
+  ui.intercept_keys(event => {
+    :key(key, :alt) = event else return false
+    if state.mode is :typing(_) or key is not :char(_) | :backspace { return false }
+    state.escape()
+    if key is :char('d') { state.delete() }
+    true
+  })
 }
 
 // This takes every key and paste but Ctrl-C, so that none does its usual job as well.

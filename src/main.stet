@@ -4,6 +4,7 @@
 import cli
 import io
 import screen_io { ScreenIo }
+import tasks
 import terminal
 import extra/term_ui as ui
 import ./app { App }
@@ -13,6 +14,7 @@ import ./map_file { MapFile }
 import ./notice { Notice }
 import ./summary
 import ./summary_file { SummaryFile }
+import ./typeahead { Typeahead }
 import ./view
 
 // Maps a debate, and works out which claims stand. The map is saved in FILE as it changes.
@@ -96,17 +98,29 @@ fn export_if_requested(map_path: Path, name: Str, edit state: State) {
   state.app.notice = Notice("Exported to {file_name}.")
 }
 
+fn run_view(path: Path, name: Str, edit state: State) -> ui.Ending {
+  ui.run(edit state, (edit draft, edit provider) => with ui.View = edit provider {
+    view.show(edit draft.app)
+    export_if_requested(path, name, edit draft) catch e {
+      draft.app.notice = Notice("Can't export: {e}")
+    }
+
+    if draft.app.is_unsaved and ui.every("save", save_interval) { autosave(path, edit draft) }
+  })
+}
+
 // Takes over the terminal, runs the view until it ends, and then puts the terminal back.
 fn run_on_screen(path: Path, name: Str, edit state: State) -> ui.Ending {
-  (ending, received) = terminal.full_screen(time_to_stop, screen => with ScreenIo = screen.io() {
-    ui.run(edit state, (edit draft, edit provider) => with ui.View = edit provider {
-      view.show(edit draft.app)
-      export_if_requested(path, name, edit draft) catch e {
-        draft.app.notice = Notice("Can't export: {e}")
-      }
-
-      if draft.app.is_unsaved and ui.every("save", save_interval) { autosave(path, edit draft) }
-    })
+  (ending, received) = terminal.full_screen(time_to_stop, screen => {
+    with ScreenIo = screen.io(), Typeahead = typeahead.Backlog.new() {
+      tasks.cancel_when(
+        () => with ScreenIo = typeahead.Relay {} { run_view(path, name, edit state) },
+        () => {
+          typeahead.read_keys()
+          _ = tasks.sleep(forever)  // The view still has to take the last keys.
+        },
+      )
+    }
   })
 
   // If a signal stopped the program, it exits by that signal once main has returned.

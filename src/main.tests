@@ -598,6 +598,7 @@ test "an Esc isn't lost when the next key arrives with it" with scenarios {
     ("e oops\x1bnHi\r", "Point 1\n  Point 2\nPoint 3\nHi"),
     ("Mj\x1bnHi\r", "Point 1\n  Point 2\nPoint 3\nHi"),
     ("none two\x1bb\x1bdthree\r", "Point 1\n  Point 2\nPoint 3\none three"),
+    ("none two\x01\x1bf\x1b\x7fno\r", "Point 1\n  Point 2\nPoint 3\nno two"),
   )
   scenarios.run(main, autostart: false, () => {
     write_file("map.json", small_map())
@@ -611,7 +612,7 @@ test "an Esc isn't lost when the next key arrives with it" with scenarios {
 // Types each burst at once, with a pause after it. Returns the last screen and the map's file.
 fn after_bursts(bursts: [Text]) -> (Text, Text?) {
   write_file("map.json", small_map())
-  remove_file("map.summary.md")
+  write_file("map.summary.md", "My notes")
   process = start()
   for burst in bursts {
     process.type_text(burst)
@@ -634,7 +635,8 @@ const editing_keys: List<Text> = ["b", "f", "d", "\x7f"]
 
 test "Esc and any key do the same together as apart, wherever they're pressed" with scenarios {
   set_time_limit(120s)
-  (before, is_typing) = each(("g", false), ("jMj", false), ("?", false), ("e two", true))
+  (before, is_typing) =
+    each(("g", false), ("jMj", false), ("?", false), ("x", false), ("e two", true))
   key = each(all_keys)
   scenarios.run(main, autostart: false, () => {
     if is_typing and editing_keys.has(key) { return }

@@ -25,6 +25,7 @@ table verdict_style(verdict: Verdict) -> Style {
 
 // This runs several times for each key, so it changes the state only inside a handler.
 pub fn show(edit state: App) {
+  keys.split_editing_keys(edit state)
   header(state)
   ui.with_size((columns, _) => {
     if columns >= side_by_side_columns {
@@ -193,7 +194,7 @@ fn prompt_dialog(edit state: App, prompt: Prompt) {
     }
 
     if ui.text_input("text", edit state.typed, max_rows: 5) { state.finish_typing() }
-    if ui.is_pressed(:escape) { state.close_dialog() }
+    if ui.is_pressed(:escape) { state.escape() }
     ui.label("Enter confirms, Esc cancels", style: muted, align: :right)
   })
 }
@@ -221,7 +222,7 @@ fn help_dialog(edit state: App) {
     }
 
     if ui.is_pressed(:escape) or ui.is_pressed(:char('?')) or ui.is_pressed(:char('q')) {
-      state.close_dialog()
+      state.escape()
     }
   })
 }

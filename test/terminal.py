@@ -1,0 +1,66 @@
+"""Opens a map in the built program, on a terminal of 80 by 24 and in a folder of its own."""
+import json
+import os
+import pty
+import select
+import subprocess
+import tempfile
+import termios
+import time
+from pathlib import Path
+
+
+def map_json(rows):
+    """Each row is a claim's number, its parent's and those of its links."""
+    claims = [{"number": n, "text": f"Point {n}", "under": under, "links": links} for n, under, links in rows]
+    return json.dumps({"next_number": len(rows) + 1, "claims": claims})
+
+
+def exchange(size):
+    return [(n, n - 1 or None, []) for n in range(1, size + 1)]
+
+
+def claims_in(path):
+    """Returns the words and the parent of each claim, by its number."""
+    return {each["number"]: (each["text"], each.get("under")) for each in json.loads(path.read_text())["claims"]}
+
+
+class Screen:
+    def __init__(self, rows):
+        self.folder = Path(tempfile.mkdtemp(dir="."))
+        self.map = self.folder / "map.json"
+        self.map.write_text(map_json(rows))
+        self.output = b""
+
+    def __enter__(self):
+        self.terminal, theirs = pty.openpty()
+        termios.tcsetwinsize(theirs, (24, 80))
+
+        command = [os.environ["PROGRAM"], "map.json"]
+        self.child = subprocess.Popen(command, cwd=self.folder, preexec_fn=lambda: os.login_tty(theirs))
+        os.close(theirs)
+        self.wait_until(lambda: b"Objections" in self.output)
+        return self
+
+    def __exit__(self, *_):
+        self.child.kill()
+        self.child.wait()
+        if self.terminal is not None:
+            os.close(self.terminal)
+
+    def wait_until(self, is_done, seconds=300):
+        deadline = time.monotonic() + seconds
+        while not is_done():
+            assert time.monotonic() < deadline, self.output[-2000:]
+            if select.select([] if self.terminal is None else [self.terminal], [], [], 0.01)[0]:
+                try:
+                    self.output += os.read(self.terminal, 65536)
+                except OSError:  # The program has ended.
+                    pass
+
+    def press(self, *bursts):
+        """Types each burst and then pauses for half a second, without waiting for the screen."""
+        for burst in bursts:
+            os.write(self.terminal, burst.encode())
+            later = time.monotonic() + 0.5
+            self.wait_until(lambda: time.monotonic() > later)
