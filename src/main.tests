@@ -487,6 +487,79 @@ test "a yes is good for one export, even if that fails" with scenarios {
   })
 }
 
+const stale = "Can't export: someone else has changed the map's file."
+
+// The small map, with a reply that rescues #1.
+fn rescued_map() -> Text {
+  var rescued = Debate.from_json(small_map()) catch _ { panic("the sample is valid") }
+  _ = rescued.add("Point 4", 1) catch _ { panic("a sample is small") }
+  rescued.to_json()
+}
+
+test "x refuses a map that someone else has changed, until it's reopened" with scenarios {
+  scenarios.run(main, autostart: false, () => {
+    write_file("map.json", small_map())
+    first = start()
+    write_file("map.json", rescued_map())
+    press(first, "x", stale)
+    expect read_file("map.summary.md") is none and not screen(first).contains("Not saved")
+    quit(first)
+    expect read_file("map.1.unsaved.json") is none
+
+    second = start()
+    press(second, "x", "Exported")
+    expect read_file("map.summary.md")?.contains("Proposal #1 stands") == true
+    quit(second)
+  })
+}
+
+test "y refuses a map that was changed while its question was open" with scenarios {
+  scenarios.run(main, autostart: false, () => {
+    write_file("map.json", small_map())
+    write_file("map.summary.md", "My notes")
+    process = start()
+    press(process, "x", "Replace map.summary.md?")
+    write_file("map.json", rescued_map())
+    press(process, "y", stale)
+    press(process, "j", "Why #2")
+    press(process, "x", stale)
+    expect read_file("map.summary.md") == "My notes"
+    quit(process)
+  })
+}
+
+test "of two copies that each add a #4, only the one that saved it exports" with scenarios {
+  scenarios.run(main, autostart: false, () => {
+    write_file("map.json", small_map())
+    (ann, bob) = (start(), start())
+    ann.type_text("nAnn's\rx")
+    bob.type_text("nBob's\rx")
+    wait(1s)
+    expect screen(ann).contains(stale) != screen(bob).contains(stale)
+    expect read_file("map.summary.md") == run_command("map.json --summary").stdout
+    for process in [ann, bob] { process.signal(:kill) }
+  })
+}
+
+test "a missing file, or a save that fails for another reason, doesn't stop an export"
+    with scenarios {
+  is_removed = each(true, false)
+  keys = each("x", "nMine\rx")
+  scenarios.run(main, autostart: false, () => {
+    write_file("map.json", small_map())
+    process = start()
+    if is_removed {
+      remove_file("map.json")
+    } else {
+      main_host().edit_disk(disk => disk.denied = ["map.json"])
+    }
+
+    press(process, keys, "Exported")
+    expect read_file("map.summary.md")?.contains("Proposal #1 falls") == true
+    process.signal(:kill)
+  })
+}
+
 // The map has one claim. With few wordings, the same summary often comes up again.
 type Letter = a | b | c
 
