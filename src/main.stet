@@ -39,6 +39,7 @@ claim never uses files except [
 ]
 
 claim never uses SummaryFile.overwrite except [export_if_requested]
+claim never uses SummaryFile.save_if_harmless except [export_if_requested]
 
 // How long the program has to finish after a signal such as SIGTERM.
 const time_to_stop = 5s
@@ -67,6 +68,12 @@ fn short_name(map_name: Str) -> Str {
   (after_slash else map_name).trim_suffix(".json")
 }
 
+spec fn is_still_current(map_path: Path) -> Bool {
+  summary.markdown called and after summary.markdown(_) returned _ {
+    last MapFile.is_outdated(_, map_path) returned false
+  }
+}
+
 fn export_if_requested(map_path: Path, name: Str, edit state: State) {
   claim before SummaryFile.overwrite(_, _, _) { (old state).app.export_request is some(:confirmed) }
 
@@ -74,6 +81,10 @@ fn export_if_requested(map_path: Path, name: Str, edit state: State) {
   claim before summary.markdown(_) {
     if (old state).app.is_unsaved { autosave called }
   }
+
+  // No summary is exported from a map that someone else has changed, even while it was being made.
+  claim before SummaryFile.overwrite(_, _, _) { is_still_current(map_path) }
+  claim before SummaryFile.save_if_harmless(_, _, _) { is_still_current(map_path) }
 
   // A yes is good for one export.
   claim state.app.export_request is none

@@ -19,6 +19,23 @@ pub fn open(path: Path) -> (MapFile, Debate) {
 
 pub fn MapFile.is_missing(self) -> Bool { @known.value is none }
 
+// Whether a save would be refused because someone else has written to the file. One that can't be
+// read isn't known to have changed.
+pub fn MapFile.is_outdated(self, path: Path) -> Bool {
+  claim file_changes.snapshot(path) called
+  claim every file_changes.snapshot(_, _) returned seen {
+    result
+      == not (seen.bytes is none or seen.bytes == @known.value or seen.bytes == @attempted.value)
+  }
+
+  found = file_changes.snapshot(path) catch e { return e.reason is :changed }
+  @is_foreign(found.bytes)
+}
+
+fn MapFile.is_foreign(self, found: List<u8>?) -> Bool {
+  found is not none and found != @known.value and found != @attempted.value
+}
+
 // Fails with `changed` if someone else has written to the file.
 pub fn MapFile.save(edit self, path: Path, source: Debate) {
   claim before file_changes.Snapshot.replace_if_unchanged(seen, _, _, _) {
@@ -38,8 +55,7 @@ pub fn MapFile.save(edit self, path: Path, source: Debate) {
   claim never uses files except [files.read, file_changes.Snapshot.replace_if_unchanged]
 
   found = file_changes.snapshot(path)
-  is_ours = found.bytes == @known.value or found.bytes == @attempted.value
-  if found.bytes is not none and not is_ours { fail io.error(path, :changed) }
+  if @is_foreign(found.bytes) { fail io.error(path, :changed) }
 
   contents = source.to_json().into_bytes()
   @known = Frozen.of(found.bytes)
