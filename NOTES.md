@@ -19,6 +19,7 @@
 13. After a merge, the kept claim attacks, and is attacked by, just those other claims that either of the two did or was. No attack between other claims changes.
 14. One `u` takes back a whole merge, and `U` makes it again.
 15. My keys do the same however fast they arrive, but for those that README.md names.
+16. No summary is exported from a map that someone else has since changed.
 
 ## Other rules
 - A proposal is a claim that isn't nested under another.
@@ -50,6 +51,6 @@
 - A save that fails is reported on the screen, and tried again. If it still fails at exit, as when someone else has changed the file, the map is copied to NAME.1.unsaved.json in the working folder, or the next free number, and printed. The exit code is 1, unless a signal ended the program.
 - `x` exports at once if no file has the summary's name, or that file holds exactly what this run last exported or what would be written now. Otherwise it asks, naming the file. `y` replaces it, and Ctrl-C ends the program. Any other key says that nothing was exported, and does nothing else.
 - `x` asks about a file that it can't read, too. Only a plain, lowercase `y` is a yes. A paste counts as another key, and the mouse leaves the question open.
-- An export saves the map first, so that a crash can't free a number that it gives. If that save fails, the export still goes ahead.
+- An export saves the map first, so that a crash can't free a number that it gives. If that save fails, the export still goes ahead, unless someone else has changed the map's file. A file that's missing or can't be read doesn't count as changed.
 - The screen may wait for an export, in which each proposal gets the search's whole limit.
 - An export over the map itself is refused, without asking.

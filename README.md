@@ -47,6 +47,8 @@ Keys do the same however fast they arrive, and Esc and the key after it are two 
 
 `x` asks before it replaces a file, unless that holds exactly what this run last exported or what would be written now. Only `y` says yes, and it replaces whatever the file holds by then. An editor's write in the instant after the check can still be lost, and the check can't see changes that an editor hasn't saved yet.
 
+If someone else has changed the map's file, even by a blank line, `x` and `y` write nothing, ask nothing and say "Can't export: someone else has changed the map's file." Reopen the map to export it.
+
 ## Merging
 
 If a point was entered twice, press `M` on the duplicate, and choose the claim to keep. That keeps its number, words and place. The duplicate goes, and its replies go last under the kept claim. Links to the duplicate become links to the kept claim, which also gets a link to each claim that the duplicate attacked. New links go last, and none is added for an attack that's already there. An attack by one of the two on the other is dropped. One `u` takes it all back.
@@ -118,6 +120,7 @@ The sentences, and the rest of the summary, are only tested.
 - A changed map counts as unsaved until that very map has been written to its file. A save is tried before each export of it. That one is also tried soon, and at exit, is only tested.
 - A save replaces a file only if, when it looks, that holds what the program remembers reading or writing. That it remembers rightly, and that two copies of this program take turns to save, are only tested. An editor's write in the instant after that look can be lost.
 - Unless it's confirmed, an export replaces a file only if, when it looks, that holds the same text or the last that the program remembers exporting. Only an answer of yes confirms an export, and only one. That `y` alone is a yes, that the question is asked just when it should be, and that an export spares the map are only tested.
+- A summary is written only if the map's file, when it's looked at after the summary has been made, holds what the program remembers reading or writing, or is missing or can't be read. A change in the instant after that look is missed. The refusal's wording, and that it asks nothing, are only tested.
 - Nothing else writes to a file but the copy of an unsaved map, which only creates a new one. That the copy is made, and its name, are only tested.
 
 ## What's checked at run time

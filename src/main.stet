@@ -68,6 +68,12 @@ fn short_name(map_name: Str) -> Str {
   (after_slash else map_name).trim_suffix(".json")
 }
 
+data Outdated {}
+
+Outdated is Shown {
+  fn text(self) -> LogLine { "someone else has changed the map's file." }
+}
+
 spec fn is_still_current(map_path: Path) -> Bool {
   summary.markdown called and after summary.markdown(_) returned _ {
     last MapFile.is_outdated(_, map_path) returned false
@@ -92,6 +98,9 @@ fn export_if_requested(map_path: Path, name: Str, edit state: State) {
   request = state.app.take_export_request() else return
   if state.app.is_unsaved { autosave(map_path, edit state) }
 
+  // This look only saves the wait.
+  if state.file.is_outdated(map_path) { fail Outdated {} }
+
   path: Path = "./{name}.summary.md"
   file_name = "{name}.summary.md"
   if io.is_same_file(path, map_path) {
@@ -100,6 +109,7 @@ fn export_if_requested(map_path: Path, name: Str, edit state: State) {
   }
 
   page = summary.markdown(state.app.map.value)
+  if state.file.is_outdated(map_path) { fail Outdated {} }
   if request is :confirmed {
     state.summary.overwrite(path, page)
   } else if not state.summary.save_if_harmless(path, page) {
