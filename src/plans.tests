@@ -201,3 +201,17 @@ test "trimming starts again from the objections if each round frees just one mor
 
   expect trimmed(graph_of(7 + 3 * count, attacks), 0, plan) == [expected]
 }
+
+test "a tangle doesn't spoil the plan for sixty objections that one rebuttal would fell" {
+  set_time_limit(120s)
+  var sample = parse(samples.knot)
+  objections = List.filled_by(60, _ => sample.add("objection", 0))
+  reply = sample.add("reply", objections[0])
+  for objection in objections[1..] { sample.toggle_link(reply, objection) }
+  doubt = sample.add("doubt", reply)
+
+  plan = find(sample.graph(), 0) else panic("there's no plan")
+  expect sample.label(doubt) == "#78"
+  expect plan.targets.filter(target => target >= objections[0]) == [doubt]
+  expect plan.targets.size <= 10 and not plan.is_shortest
+}

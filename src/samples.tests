@@ -70,6 +70,26 @@ pub fn options(count: Size) -> Debate {
   built
 }
 
+// A tangle of 16 claims and 107 cross-links, whose search uses up the whole limit.
+pub const knot = """
+  Point 1
+    Point 2 >3 >5 >11 >12 >13 >14 >15 >16
+    Point 3 >11 >12 >14 >15 >16
+    Point 4 >2 >3 >8 >12 >13 >14 >15 >16
+    Point 5 >2 >6 >9 >11 >12 >14 >15 >16
+    Point 6 >2 >3 >4 >8 >9 >11 >12 >13 >14 >15 >16
+    Point 7 >4 >5 >10 >12 >13 >14 >16
+    Point 8 >11 >13
+    Point 9 >3 >4 >5 >7 >10 >11 >13 >14 >15
+    Point 10 >3 >6 >9 >11 >12 >13 >15 >16
+  Point 11 >2 >3 >4 >6 >7 >8 >9 >10
+  Point 12 >2 >3 >4 >5 >6 >8 >9 >10
+  Point 13 >2 >3 >6 >7 >10
+  Point 14 >3 >4 >5 >6 >8 >9 >10
+  Point 15 >2 >3 >4 >5 >7 >8 >9
+  Point 16 >2 >3 >5 >6 >8 >10
+  """
+
 // The example that README.md shows, which has 12 claims.
 pub const database_json: [u8] = embed "../examples/database.json"
 
