@@ -215,3 +215,56 @@ test "a tangle doesn't spoil the plan for sixty objections that one rebuttal wou
   expect plan.targets.filter(target => target >= objections[0]) == [doubt]
   expect plan.targets.size <= 10 and not plan.is_shortest
 }
+
+// The debate with only this front's objections, and with enough unanswered ones after them that no
+// plan comes from trying every set.
+fn front_alone(size: Size, attacks: [(Size, Size)], members: [Size]) -> Graph {
+  kept = attacks.filter(((from, to)) => to != 0 or members.has(from))
+  graph_of(size + few_claims, kept + List.filled_by(few_claims, at => (Size(size + at), Size(0))))
+}
+
+// The least limit under which the search finishes.
+fn work_needed(attacks: Graph) -> Int {
+  var low = 0, high = max_work
+  while low < high {
+    middle = (low + high) / 2
+    if find(attacks, 0, middle)?.is_shortest == true { high = middle } else { low = middle + 1 }
+  }
+
+  low
+}
+
+test "a front that fits in its share of the limit gets its shortest plan, whatever the others need" (
+  seed: u64,
+) {
+  set_time_limit(120s)
+  var rng = random.new(seed)
+  var size: Size = 1, attacks = List<(Size, Size)>()
+  while size <= 2 * few_claims {
+    added = 6 + rng.below(8)
+    for (from, to) in random_debate(edit rng, added + 1, 2 * added) {
+      attacks.push(
+        (if from == 0 { 0 } else { size + from - 1 }, if to == 0 { 0 } else { size + to - 1 })
+      )
+    }
+
+    size += added
+  }
+
+  whole = graph_of(size, attacks)
+  fronts = front.split(whole, 0).map(each => each.members.map(member => member.index))
+  needs = fronts.map(members => work_needed(front_alone(size, attacks, members)))
+  shortest = find(whole, 0) else panic("there's no plan")
+
+  // These are the limits at which a front just fits in its share, and at which they all just fit.
+  for work in needs.map(need => need * fronts.size) + [max(needs.sum() - 1, 0), needs.sum()] {
+    plan = find(whole, 0, work) else panic("there's no plan")
+    expect plan.is_shortest == (needs.sum() <= work)
+    if plan.is_shortest { expect plan == shortest }
+    for at, members in fronts {
+      if needs[at] * fronts.size > work { continue }
+      expect plan.targets.filter(target => members.has(target))
+        == shortest.targets.filter(target => members.has(target))
+    }
+  }
+}
