@@ -30,7 +30,7 @@
 - A plan is a set of existing claims, fallen or not and in any thread, whose rebuttal would make a claim stand. It's given when no single rebuttal would do, and changes nothing in the map or its file.
 - The plan that's given is the shortest with the lowest first number, then the lowest second, and so on. Every claim of every shortest plan has a ☆, and no other.
 - Nothing can rescue a claim that attacks itself, and nothing is marked for it. Its advice line begins with ★, as every one without a plan does.
-- The search for a plan may stop after a fixed amount of work, never of time, and then says "at most". That plan would fail without any one of its claims, and only they have a ☆.
+- The search for a plan may stop after a fixed amount of work, never of time, and then says "at most". That plan would fail without any one of its claims, and only they have a ☆. For each group of objections whose own search finished, it has that group's shortest plan.
 - The search never stops early on a map of up to 16 claims, or on one without cross-links. With 150 claims and 15 cross-links it nearly always finishes, and a key answers within a tenth of a second. With 2,000 claims and as many cross-links, planning for one claim takes about a second at most.
 - The summary gives each proposal's advice in full, then a line for each claim of its plan, and then any other claims that would have a ☆.
 - If several standing claims attack one, its chain follows the one that was settled first, and names the others.

@@ -59,7 +59,9 @@ A kept claim that's nested under the duplicate, at any depth, can't stay there. 
 
 If no single rebuttal would do, the advice gives a shortest plan, as in "Rescuing #1 takes 2 rebuttals. Rebut #4, #13." Of several, it's the one with the lowest numbers, and every claim that's in any of them has a ☆. Advice that doesn't fit ends with a count of the rest. The summary gives it in full, with a line for each claim of the plan. Nothing can rescue a claim that attacks itself.
 
-Cross-links can make a shortest plan very slow to find, so the search has a limit of **5,000,000 steps** for each claim that it plans for. Whenever cross-links make it consider another case, that costs a step for each claim and attack in the part of the map that they tie together. At the limit, the advice says "takes at most 17 rebuttals". That plan still works, and would fail without any one of its claims, but there may be a shorter one. Only its own claims have a ☆.
+Cross-links can make a shortest plan very slow to find, so the search has a limit of **5,000,000 steps** for each claim that it plans for. Whenever cross-links make it consider another case, that costs a step for each claim and attack in the part of the map that they tie together.
+
+A claim's objections, with the claims behind them, fall into groups that only that claim joins. Each group first gets an equal share of the limit, and what's left then goes to those that need more, smallest first. A group whose search fits in its share gets its shortest plan, whatever the others need. If any group's search is cut short, the advice says "takes at most 17 rebuttals". That plan still works, and would fail without any one of its claims, but there may be a shorter one. Only its own claims have a ☆.
 
 - The search always finishes on a map without cross-links, or with up to 16 claims.
 - It finished on all but one of 5,400 random debates of 150 claims and 15 cross-links, and none took more than 0.06 s.
@@ -81,7 +83,7 @@ These hold for every map. They don't rule out a crash or an endless loop, and th
 - A plan is offered only if no single rebuttal would rescue the claim. There's always one then, unless the claim attacks itself, in which case no rebuttals would do.
 - A plan that says "at most" would fail without any one of its claims, and only they have a ☆.
 
-That a plan works is checked on every call. The rest is only tested: that a plan without "at most" is the shortest with the lowest numbers, which claims then have a ☆, when the search stops, and that reordering and reopening change none of this.
+That a plan works is checked on every call. The rest is only tested: that a plan without "at most" is the shortest with the lowest numbers, which claims then have a ☆, when the search stops, that each group gets its share, and that reordering and reopening change none of this.
 
 **Changes**
 

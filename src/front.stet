@@ -25,6 +25,10 @@ pub data Member {
 // The number of claims and attacks.
 pub fn Front.size(self) -> Int { @members.sum(member => 1 + member.attackers.size) }
 
+pub fn Front.objections(self) -> List<Size> {
+  @members.filter(member => member.is_objection).map(member => member.index)
+}
+
 pub fn split(attacks: Graph, goal: Size) -> List<Front> {
   require goal < attacks.size(), not attacks.attackers[goal].has(goal)
 

@@ -69,51 +69,67 @@ fn propose(attacks: Graph, goal: Size, work: Int) -> Plan {
   claim result.is_shortest
     or (needs_each(attacks, result.targets, goal) and result.steps == result.targets)
 
-  // The small fronts go first, so that a tangle doesn't use up their share of the work.
-  fronts = front.split(attacks, goal).sorted_by(each => each.size())
-  var work_left = work, targets = List<Size>(), steps = List<Size>()
-  for each in fronts {
-    best = search(each, edit work_left)
-    targets.extend(best.targets)
-    steps.extend(best.steps.keys())
+  // Each front gets an equal share of the work. What's left then goes to the small ones first.
+  var searches =
+    front.split(attacks, goal).sorted_by(each => each.size()).map(each => Search.new(each))
+  count = searches.size
+  for edit search in searches { search.go_on(work / count) }
+
+  var work_left = work - searches.sum(search => search.work_done)
+  for edit search in searches {
+    allowed = search.work_done + work_left
+    search.go_on(allowed)
+    work_left = allowed - search.work_done
   }
 
-  targets.sort()
-  if work_left >= 0 {
+  targets = searches.flat_map(search => search.best.targets).sorted()
+  if searches.all(search => search.is_finished()) {
+    steps = searches.flat_map(search => search.best.steps.keys())
     return Plan { targets, steps: steps.sorted(), is_shortest: true }
   }
 
-  others = fronts.flat_map(each => each.members.map(member => member.index))
+  others = searches.flat_map(search => search.front.members.map(member => member.index))
   if others.size < few_claims { return try_every_set(attacks, goal, others.sorted()) }
 
-  targets = trimmed(attacks, goal, targets)
-  Plan { targets, steps: targets, is_shortest: false }
+  plain = searches.flat_map(search => if search.is_finished() {
+    search.best.targets
+  } else {
+    search.front.objections()
+  })
+
+  needed = trimmed(attacks, goal, targets, plain.sorted())
+  Plan { targets: needed, steps: needed, is_shortest: false }
 }
 
-// Returns the front's shortest plans, or the best so far if `work_left` goes below zero.
-fn search(part: Front, edit work_left: Int) -> Cheapest {
-  objections = part.members.filter(member => member.is_objection).map(member => member.index)
-  var best = Cheapest { targets: objections.sorted(), steps: Set.of(objections) }
-  var pending: List<Branch> = [Branch.new(part)]
-  size = part.size()
-  while pending.pop() is some(next) {
-    match take next.explore(part, best.targets.size) {
+// Once no branch is `pending`, `best` has the front's shortest plans.
+type Search { front: Front, best: Cheapest, pending: List<Branch>, work_done: Int = 0 }
+
+fn Search.new(take part: Front) -> Search {
+  objections = part.objections()
+  best = Cheapest { targets: objections.sorted(), steps: Set.of(objections) }
+  Search { best, pending: [Branch.new(part)], front: part }
+}
+
+fn Search.is_finished(self) -> Bool { @pending.is_empty() }
+
+// Stops early if all its work so far comes to more than `allowed`.
+fn Search.go_on(edit self, allowed: Int) {
+  size = @front.size()
+  while @work_done <= allowed and @pending.pop() is some(next) {
+    match take next.explore(@front, @best.targets.size) {
       :too_long => {}
-      :solved(found) => if found.targets.size < best.targets.size {
-        best = found
+      :solved(found) => if found.targets.size < @best.targets.size {
+        @best = found
       } else {
-        if found.targets < best.targets { best.targets = found.targets }
-        best.steps.add_all(found.steps)
+        if found.targets < @best.targets { @best.targets = found.targets }
+        @best.steps.add_all(found.steps)
       }
       :split(branches) => {
-        work_left -= branches.size * size
-        if work_left < 0 { break }
-        pending.append(branches)
+        @work_done += branches.size * size
+        @pending.append(branches)
       }
     }
   }
-
-  best
 }
 
 fn rescues(attacks: Graph, targets: [Size], goal: Size) -> Bool {
@@ -150,8 +166,9 @@ fn try_every_set(attacks: Graph, goal: Size, candidates: [Size]) -> Plan {
 // Drops claims from a plan until it would fail without any one of those that are left.
 //
 // Dropping one can revive it, and so make another spare. If that goes on for too long, this starts
-// again from the objections. They have to fall anyway, so one round finds all that are spare.
-fn trimmed(attacks: Graph, goal: Size, plan: [Size]) -> List<Size> {
+// again from the `plain` plan, which for each front has a shortest plan or all the objections.
+// Those have to fall anyway, so one round finds all that are spare.
+fn trimmed(attacks: Graph, goal: Size, plan: [Size], plain: [Size]) -> List<Size> {
   require goal < attacks.size()
 
   claim needs_each(attacks, result, goal)
@@ -161,7 +178,7 @@ fn trimmed(attacks: Graph, goal: Size, plan: [Size]) -> List<Size> {
     needed = drop_spare_targets(attacks, goal, targets)
     if needed.size == targets.size { return targets }
     rounds += 1
-    targets = if rounds == max_trimming_rounds { attacks.attackers[goal].sorted() } else { needed }
+    targets = if rounds == max_trimming_rounds { plain } else { needed }
   }
 }
 

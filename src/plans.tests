@@ -182,7 +182,8 @@ test "the search finishes on each of a hundred debates of 150 claims and 15 cros
 test "a trimmed plan works, and has no claim to spare" (drawn: List<(SmallIndex, SmallIndex)>) {
   attacks = widened(drawn).filter(attack => attack != (0, 0))
   everyone = List.filled_by(small_size - 1, at => Size(at + 1))
-  expect_no_spare_target(small_size, attacks, trimmed(graph_of(small_size, attacks), 0, everyone))
+  whole = graph_of(small_size, attacks)
+  expect_no_spare_target(small_size, attacks, trimmed(whole, 0, everyone, whole.attackers[0]))
 }
 
 test "trimming starts again from the objections if each round frees just one more claim" {
@@ -199,7 +200,8 @@ test "trimming starts again from the objections if each round frees just one mor
     plan.push(doubt)
   }
 
-  expect trimmed(graph_of(7 + 3 * count, attacks), 0, plan) == [expected]
+  whole = graph_of(7 + 3 * count, attacks)
+  expect trimmed(whole, 0, plan, whole.attackers[0]) == [expected]
 }
 
 test "a tangle doesn't spoil the plan for sixty objections that one rebuttal would fell" {
