@@ -3,7 +3,7 @@
 import sys
 
 sys.dont_write_bytecode = True
-from terminal import Screen, claims_in, exchange
+from helpers import Screen, claims_in, exchange
 
 # Going to #1 takes seconds. Esc still cancels the merge.
 with Screen([(10001, None, [])] + exchange(10000)) as screen:

@@ -1,4 +1,4 @@
-"""Opens a map in the built program, on a terminal of 80 by 24 and in a folder of its own."""
+"""Maps for the scripts, and a way to open one in the built program."""
 import json
 import os
 import pty
@@ -20,12 +20,21 @@ def exchange(size):
     return [(n, n - 1 or None, []) for n in range(1, size + 1)]
 
 
+def knot(rng):
+    """With the seed 160, the search for this tangle of 16 claims uses up its whole limit."""
+    odds = lambda n, m: 0.8 if (n < 11) != (m < 11) else 0.3 * (n < 11)
+    links = lambda n: [m for m in range(2, 17) if m != n and rng.random() < odds(n, m)]
+    return [(1, None, [])] + [(n, 1 if n < 11 else None, links(n)) for n in range(2, 17)]
+
+
 def claims_in(path):
     """Returns the words and the parent of each claim, by its number."""
     return {each["number"]: (each["text"], each.get("under")) for each in json.loads(path.read_text())["claims"]}
 
 
 class Screen:
+    """Opens a map on a terminal of 80 by 24, in a folder of its own."""
+
     def __init__(self, rows):
         self.folder = Path(tempfile.mkdtemp(dir="."))
         self.map = self.folder / "map.json"
