@@ -32,6 +32,7 @@
 - Nothing can rescue a claim that attacks itself, and nothing is marked for it. Its advice line begins with ★, as every one without a plan does.
 - The search for a plan may stop after a fixed amount of work, never of time, and then says "at most". That plan would fail without any one of its claims, and only they have a ☆. For each group of objections whose own search finished, it has that group's shortest plan.
 - The search never stops early on a map of up to 16 claims, or on one without cross-links. With 150 claims and 15 cross-links it nearly always finishes, and a key answers within a tenth of a second. With 2,000 claims and as many cross-links, planning for one claim takes about a second at most.
+- Claims that no attack joins to a claim don't slow its stars or its plan, so a summary takes about as long as those of the map's separate parts.
 - The summary gives each proposal's advice in full, then a line for each claim of its plan, and then any other claims that would have a ☆.
 - If several standing claims attack one, its chain follows the one that was settled first, and names the others.
 - A number stays used once it has been given, whatever is undone or deleted, and after the map is reopened. So there can be gaps. Undo and redo bring back each version's claims with their own numbers, and only the next free number never goes back.

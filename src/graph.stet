@@ -1,4 +1,5 @@
 // Who attacks whom, and nothing else. Claims are known here only by their indexes.
+import graph as graphs
 
 pub type Graph { pub readonly attackers: List<List<Size>>, pub readonly targets: List<List<Size>> }
   claim @attackers.size == @targets.size
@@ -49,6 +50,18 @@ pub fn Graph.add_attacks(edit self, attacker: Size, targets: [Size]) {
   }
 
   for target in targets { @add_attack(attacker, target) }
+}
+
+pub fn Graph.add_attackers(edit self, target: Size, attackers: [Size]) {
+  claim @size() == old @size()
+  claim every to in 0..@size() {
+    every from in 0..@size() {
+      @attackers[to].has(from)
+        == ((old @attackers)[to].has(from) or (to == target and attackers.has(from)))
+    }
+  }
+
+  for attacker in attackers { @add_attack(attacker, target) }
 }
 
 pub fn Graph.remove_attack(edit self, attacker: Size, target: Size) {
@@ -155,33 +168,41 @@ pub fn Graph.with_rebuttals(self, rebutted: [Size]) -> Graph {
 }
 
 // Every attacker of a claim in the region is in it too.
-pub spec fn is_closed(graph: Graph, region: [Bool]) -> Bool {
-  region.size == graph.attackers.size and every index in 0..region.size {
-    if region[index] {
-      every attacker in graph.attackers[index] { region[attacker] }
-    }
+pub spec fn is_closed(graph: Graph, region: Set<Size>) -> Bool {
+  every index in region {
+    index < graph.attackers.size
+      and every attacker in graph.attackers[index] { region.has(attacker) }
   }
 }
 
-// Marks a claim, its attackers, their attackers and so on.
-pub fn Graph.upstream_of(self, start: Size) -> List<Bool> {
-  require start < @size()
+// Returns these claims, their attackers, their attackers and so on.
+pub fn Graph.upstream_of(self, starts: [Size]) -> Set<Size> {
+  require starts.all(start => start < @size())
 
-  claim is_closed(self, result) and result[start]
+  claim is_closed(self, result) and every start in starts { result.has(start) }
 
-  var region = List.filled(@size(), false), stack: List<Size> = [start]
+  var region = Set<Size>(), stack = copy starts
   while stack.pop() is some(next) {
-    invariant every index in 0..region.size {
-      if region[index] {
-        every attacker in @attackers[index] { region[attacker] or stack.has(attacker) }
-      }
+    invariant every index in stack { index < @size() }
+    invariant every start in starts { region.has(start) or stack.has(start) }
+    invariant every index in region {
+      index < @size()
+        and every attacker in @attackers[index] { region.has(attacker) or stack.has(attacker) }
     }
 
-    if not region[next] {
-      region[next] = true
-      stack.extend(@attackers[next])
-    }
+    if region.add(next) { stack.extend(@attackers[next]) }
   }
 
   region
+}
+
+// Sorts these claims into groups that no attacks join, even by way of other claims.
+pub fn Graph.apart(self, indexes: [Size]) -> List<List<Size>> {
+  var joined = graphs.UnionFind.new()
+  for target, attackers in @attackers {
+    for attacker in attackers { _ = joined.union(target, attacker) }
+  }
+
+  labels = joined.labels(@size())
+  indexes.group_by(index => labels[index]).values()
 }

@@ -5,6 +5,7 @@
 part proofs/plans
 
 import ./branch { Branch, Cheapest }
+import ./excerpt { Excerpt, Trial }
 import ./front { Front }
 import ./graph { Graph, adds_rebuttals, rebuts_in_order }
 import ./verdicts { Ruling, has_verdict, is_correct, judge }
@@ -56,18 +57,25 @@ pub fn find(attacks: Graph, goal: Size, work: Int = max_work) -> Plan? {
   claim if result is some(plan) { plan.is_sound(attacks, goal) }
 
   if attacks.attackers[goal].has(goal) { return none }
-  plan = propose(attacks, goal, work)
+  behind = Excerpt.behind(attacks, [goal])
+  place = behind.place(goal)
+  plan = propose(behind.graph, place, work)
 
   // The search isn't proved, so the judge has the last word.
-  if not rescues(attacks, plan.targets, goal) { panic("the search only finds plans that work") }
-  plan
+  if not rescues(behind.graph, plan.targets, place) {
+    panic("the search only finds plans that work")
+  }
+
+  targets = behind.in_whole(plan.targets)
+  proof trials_hold_for_whole(attacks, behind, plan.targets, targets, place)
+  Plan { ..plan, targets, steps: behind.in_whole(plan.steps) }
 }
 
 fn propose(attacks: Graph, goal: Size, work: Int) -> Plan {
   require goal < attacks.size()
 
   claim result.is_shortest
-    or (needs_each(attacks, result.targets, goal) and result.steps == result.targets)
+    or (was_tried_without_each(attacks, result.targets, goal) and result.steps == result.targets)
 
   // Each front gets an equal share of the work. What's left then goes to the small ones first.
   var searches =
@@ -135,11 +143,11 @@ fn Search.go_on(edit self, allowed: Int) {
 fn rescues(attacks: Graph, targets: [Size], goal: Size) -> Bool {
   require goal < attacks.size()
 
-  claim predicts(attacks, targets, goal, result)
+  claim was_tried(attacks, targets, goal, result)
 
   tried = attacks.with_rebuttals(targets)
   rulings = judge(tried)
-  proof one_trial_is_enough(attacks, targets, tried, rulings, goal)
+  proof record_trial(attacks, Trial { rebutted: targets, graph: tried, rulings }, goal)
   rulings[goal].verdict is :stands
 }
 
@@ -171,7 +179,7 @@ fn try_every_set(attacks: Graph, goal: Size, candidates: [Size]) -> Plan {
 fn trimmed(attacks: Graph, goal: Size, plan: [Size], plain: [Size]) -> List<Size> {
   require goal < attacks.size()
 
-  claim needs_each(attacks, result, goal)
+  claim was_tried_without_each(attacks, result, goal)
 
   var targets = copy plan, rounds = 0
   loop {
@@ -186,14 +194,14 @@ fn trimmed(attacks: Graph, goal: Size, plan: [Size], plain: [Size]) -> List<Size
 fn drop_spare_targets(attacks: Graph, goal: Size, plan: [Size]) -> List<Size> {
   require goal < attacks.size()
 
-  claim if result.size == plan.size { needs_each(attacks, plan, goal) }
+  claim if result.size == plan.size { was_tried_without_each(attacks, plan, goal) }
 
   var tried = attacks.with_rebuttals(plan), needed = List<Size>()
   for at, target in plan {
     invariant if needed.size == at { rebuts_in_order(attacks, plan, tried) }
     invariant if needed.size == at {
       every done in 0..at {
-        predicts(attacks, plan[..done] + plan[done + 1..], goal, false)
+        was_tried(attacks, plan[..done] + plan[done + 1..], goal, false)
       }
     }
 
@@ -203,7 +211,11 @@ fn drop_spare_targets(attacks: Graph, goal: Size, plan: [Size]) -> List<Size> {
     rulings = judge(tried)
     proof if needed.size == at {
       taking_one_back(attacks, plan, at, before, tried)
-      one_trial_is_enough(attacks, plan[..at] + plan[at + 1..], tried, rulings, goal)
+      record_trial(
+        attacks,
+        Trial { rebutted: plan[..at] + plan[at + 1..], graph: tried, rulings },
+        goal,
+      )
     }
 
     if rulings[goal].verdict is not :stands {

@@ -2,6 +2,7 @@
 part proofs/rescue
 
 import ./debate { Debate }
+import ./excerpt { Excerpt, Trial }
 import ./graph { Graph, adds_rebuttal, is_closed }
 import ./judged { Judged }
 import ./notice { Notice }
@@ -23,35 +24,29 @@ pub fn targets(map: Judged, goal: Size) -> List<Size> {
 // Returns the `targets` of each goal.
 //
 // With cross-links, a rebuttal that helps along one path can hurt along another, so each candidate
-// is tried by judging the whole map again. That one trial serves all the goals.
+// is tried by judging all that's behind the goals again. That one trial serves all the goals.
 pub fn targets_of_each(map: Judged, goals: [Size]) -> List<List<Size>> {
   require goals.all(goal => goal < map.rulings.size and map.verdict(goal) is not :stands)
 
   claim result.size == goals.size
-  claim every at in 0..goals.size {
-    lists_targets(map.graph, goals[at], map.rulings.size, result[at])
-  }
+  claim every at in 0..goals.size { lists_targets(map.graph, goals[at], result[at]) }
 
-  var worth_trying = Set<Size>()
-  for done, goal in goals {
-    invariant every at in 0..done {
-      every target in 0..map.rulings.size {
-        worth_trying.has(target) or predicts(map.graph, target, goals[at], false)
-      }
+  behind = Excerpt.behind(map.graph, goals)
+  places = goals.map(goal => behind.place(goal))
+  worth_trying = candidates(map, goals)
+  var found = List.filled(goals.size, List<Size>())
+  for tried, target in worth_trying {
+    invariant every at in 0..goals.size {
+      has_tried(map.graph, goals[at], worth_trying[..tried], found[at])
     }
 
-    worth_trying.extend(candidates(map, goal))
-  }
+    for done, stands in would_stand(map.graph, behind, target, places) {
+      invariant every at in 0..done {
+        has_tried(map.graph, goals[at], worth_trying[..tried + 1], found[at])
+      }
 
-  var found = List.filled(goals.size, List<Size>())
-  for target in 0..map.rulings.size {
-    invariant every at in 0..goals.size { lists_targets(map.graph, goals[at], target, found[at]) }
-
-    if not worth_trying.has(target) { continue }
-    for done, stands in would_stand(map.graph, target, goals) {
-      invariant every at in 0..done { lists_targets(map.graph, goals[at], target + 1, found[at]) }
       invariant every at in done..goals.size {
-        lists_targets(map.graph, goals[at], target, found[at])
+        has_tried(map.graph, goals[at], worth_trying[..tried], found[at])
       }
 
       if stands { found[done].push(target) }
@@ -61,10 +56,19 @@ pub fn targets_of_each(map: Judged, goals: [Size]) -> List<List<Size>> {
   found
 }
 
-// `found` has just those of the first `count` claims whose rebuttal would make the goal stand.
-pub spec fn lists_targets(attacks: Graph, goal: Int, count: Int, found: [Size]) -> Bool {
-  (every target in found { target < count })
-    and every target in 0..count { predicts(attacks, target, goal, found.has(target)) }
+// `found` has just those claims whose rebuttal would make the goal stand.
+pub spec fn lists_targets(attacks: Graph, goal: Int, found: [Size]) -> Bool {
+  (every target in found { target < attacks.attackers.size })
+    and every target in 0..attacks.attackers.size {
+      predicts(attacks, target, goal, found.has(target))
+    }
+}
+
+// `found` has just those that have been `tried` and would make the goal stand.
+spec fn has_tried(attacks: Graph, goal: Int, tried: [Size], found: [Size]) -> Bool {
+  (every target in found {
+    target < attacks.attackers.size and predicts(attacks, target, goal, true)
+  }) and every target in tried { found.has(target) or predicts(attacks, target, goal, false) }
 }
 
 // What it would take to make a claim stand. A `single` rebuttal could attack any one of its claims.
@@ -85,7 +89,7 @@ pub spec fn Rescue.is_right(self, attacks: Graph, goal: Int) -> Bool {
 }
 
 pub fn Rescue.new(map: Judged, goal: Size, take found: List<Size>) -> Rescue {
-  proved require goal < map.rulings.size, lists_targets(map.graph, goal, map.rulings.size, found)
+  proved require goal < map.rulings.size, lists_targets(map.graph, goal, found)
 
   claim result.is_right(map.graph, goal)
 
@@ -130,45 +134,59 @@ pub spec fn predicts(attacks: Graph, target: Int, goal: Int, stands: Bool) -> Bo
   }
 }
 
-// The goal has an attacker that hasn't fallen, and only a change upstream of that can fell it.
+// Each goal has an attacker that hasn't fallen, and only a change upstream of that can fell it.
 // Rebutting a claim that has already fallen changes nothing.
-fn candidates(map: Judged, goal: Size) -> List<Size> {
-  require goal < map.rulings.size, map.verdict(goal) is not :stands
+fn candidates(map: Judged, goals: [Size]) -> List<Size> {
+  require goals.all(goal => goal < map.rulings.size and map.verdict(goal) is not :stands)
 
-  claim every target in 0..map.rulings.size {
-    result.has(target) or predicts(map.graph, target, goal, false)
-  }
-
-  obstacle = map.graph.attackers[goal].first_where(attacker => map.verdict(attacker) is not :falls)
-    else panic("a claim stands if all its attackers have fallen")
-  region = map.graph.upstream_of(obstacle)
-
-  var found = List<Size>()
-  for target in 0..map.rulings.size {
-    if region[target] and map.verdict(target) is not :falls {
-      found.push(target)
-    } else {
-      proof skipped_target_is_no_help(map, region, target, obstacle, goal)
+  claim every target in result { target < map.rulings.size }
+  claim every at in 0..goals.size {
+    every target in 0..map.rulings.size {
+      result.has(target) or predicts(map.graph, target, goals[at], false)
     }
   }
 
-  found
-}
-
-// Returns whether each goal would stand after a rebuttal of the target.
-fn would_stand(attacks: Graph, target: Size, goals: [Size]) -> List<Bool> {
-  claim result.size == goals.size
-  claim every at in 0..goals.size { predicts(attacks, target, goals[at], result[at]) }
-
-  extended = attacks.with_rebuttal(target)
-  rulings = judge(extended)
-  prove every goal in goals {
-    predicts(attacks, target, goal, has_verdict(rulings, goal, :stands))
+  obstacles = goals.map(goal => obstacle(map, goal))
+  region = map.graph.upstream_of(obstacles)
+  prove every at in 0..goals.size {
+    every target in 0..map.rulings.size {
+      if not region.has(target) or has_verdict(map.rulings, target, :falls) {
+        predicts(map.graph, target, goals[at], false)
+      }
+    }
   } by {
-    one_trial_is_enough(attacks, target, extended, rulings, goal)
+    skipped_target_is_no_help(map, region, target, obstacles[at], goals[at])
   }
 
-  goals.map(goal => rulings[goal].verdict is :stands)
+  region.keys().filter(target => map.verdict(target) is not :falls).sorted()
+}
+
+fn obstacle(map: Judged, goal: Size) -> Size {
+  claim map.graph.attackers[goal].has(result) and not has_verdict(map.rulings, result, :falls)
+
+  map.graph.attackers[goal].first_where(attacker => map.verdict(attacker) is not :falls)
+    else panic("a claim stands if all its attackers have fallen")
+}
+
+// Returns whether the claim at each place would stand after a rebuttal of the target.
+fn would_stand(whole: Graph, behind: Excerpt, target: Size, places: [Size]) -> List<Bool> {
+  proved require behind.is_of(whole), every place in places { place < behind.indexes.size }
+
+  claim result.size == places.size
+  claim every at in 0..places.size {
+    predicts(whole, target, behind.indexes[places[at]], result[at])
+  }
+
+  rebutted = behind.place(target)
+  tried = behind.graph.with_rebuttal(rebutted)
+  rulings = judge(tried)
+  prove every place in places {
+    predicts(whole, target, behind.indexes[place], has_verdict(rulings, place, :stands))
+  } by {
+    one_trial_is_enough(whole, behind, rebutted, tried, rulings, place)
+  }
+
+  places.map(place => rulings[place].verdict is :stands)
 }
 
 // Entering an objection rescues the goal exactly when it's aimed at one of the goal's `targets`.

@@ -24,8 +24,11 @@ pub fn markdown(map: Judged) -> Text {
 
 fn advice_by_goal(map: Judged, goals: [Size]) -> Map<Size, Text> {
   var advice = Map<Size, Text>()
-  for at, found in rescue.targets_of_each(map, goals) {
-    advice[goals[at]] = advice_paragraphs(map.debate, goals[at], Rescue.new(map, goals[at], found))
+  for group in map.graph.apart(goals) {
+    for at, found in rescue.targets_of_each(map, group) {
+      advice[group[at]] =
+        advice_paragraphs(map.debate, group[at], Rescue.new(map, group[at], found))
+    }
   }
 
   advice

@@ -1,78 +1,102 @@
-// Why one trial of some rebuttals says what they'd do, however they were entered.
+// Why one trial of some rebuttals on an excerpt says what they'd do, however they were entered.
 part of plans
 
-proof fn one_trial_is_enough(
-  attacks: Graph,
-  rebutted: [Size],
-  tried: Graph,
-  found: [Ruling],
+// These rebuttals have been entered and judged in some way, and `stands` is how the goal came out.
+spec fn was_tried(attacks: Graph, rebutted: [Size], goal: Int, stands: Bool) -> Bool {
+  any trial: Trial {
+    trial.rebutted == rebutted
+      and trial.is_of(attacks)
+      and has_verdict(trial.rulings, goal, :stands) == stands
+  }
+}
+
+spec fn was_tried_without_each(attacks: Graph, targets: [Size], goal: Int) -> Bool {
+  every at in 0..targets.size {
+    was_tried(attacks, targets[..at] + targets[at + 1..], goal, false)
+  }
+}
+
+proof fn record_trial(attacks: Graph, trial: Trial, goal: Size) {
+  require trial.is_of(attacks)
+
+  claim was_tried(attacks, trial.rebutted, goal, has_verdict(trial.rulings, goal, :stands))
+}
+
+proof fn trials_hold_for_whole(
+  whole: Graph,
+  behind: Excerpt,
+  places: [Size],
+  targets: [Size],
   goal: Size,
 ) {
-  require adds_rebuttals(attacks, rebutted, tried), is_correct(tried, found)
-  require goal < attacks.attackers.size
+  require behind.is_of(whole), goal < behind.indexes.size, targets.size == places.size
+  require every at in 0..places.size {
+    places[at] < behind.indexes.size and targets[at] == behind.indexes[places[at]]
+  }
 
-  claim predicts(attacks, rebutted, goal, has_verdict(found, goal, :stands))
+  claim if was_tried(behind.graph, places, goal, true) {
+    predicts(whole, targets, behind.indexes[goal], true)
+  } by {
+    one_trial_is_enough(whole, behind, places, targets, goal, true)
+  }
 
-  prove every extended: Graph {
-    every rulings: List<Ruling> {
-      if adds_rebuttals(attacks, rebutted, extended) and is_correct(extended, rulings) {
-        has_verdict(rulings, goal, :stands) == has_verdict(found, goal, :stands)
+  claim if was_tried_without_each(behind.graph, places, goal) {
+    needs_each(whole, targets, behind.indexes[goal])
+  } by {
+    prove every at in 0..targets.size {
+      predicts(whole, targets[..at] + targets[at + 1..], behind.indexes[goal], false)
+    } by {
+      one_trial_is_enough(
+        whole,
+        behind,
+        places[..at] + places[at + 1..],
+        targets[..at] + targets[at + 1..],
+        goal,
+        false,
+      )
+    }
+  }
+}
+
+proof fn one_trial_is_enough(
+  whole: Graph,
+  behind: Excerpt,
+  places: [Size],
+  targets: [Size],
+  goal: Size,
+  stands: Bool,
+) {
+  require behind.is_of(whole), goal < behind.indexes.size, targets.size == places.size
+  require every at in 0..places.size {
+    places[at] < behind.indexes.size and targets[at] == behind.indexes[places[at]]
+  }
+
+  require was_tried(behind.graph, places, goal, stands)
+
+  claim predicts(whole, targets, behind.indexes[goal], stands)
+
+  prove behind.rebuts_alike(places, targets)
+  prove every trial: Trial {
+    every extended: Graph {
+      every rulings: List<Ruling> {
+        if trial.rebutted == places
+            and trial.is_of(behind.graph)
+            and adds_rebuttals(whole, targets, extended)
+            and is_correct(extended, rulings) {
+          has_verdict(rulings, behind.indexes[goal], :stands)
+            == has_verdict(trial.rulings, goal, :stands)
+        }
       }
     }
   } by {
-    settled_verdict_carries_over(attacks, rebutted, tried, found, extended, rulings, goal)
-    settled_verdict_carries_over(attacks, rebutted, extended, rulings, tried, found, goal)
+    excerpt.same_verdict(
+      whole,
+      behind,
+      trial,
+      Trial { rebutted: targets, graph: extended, rulings },
+      goal,
+    )
   }
-}
-
-proof fn settled_verdict_carries_over(
-  attacks: Graph,
-  rebutted: [Size],
-  tried: Graph,
-  found: [Ruling],
-  other: Graph,
-  others: [Ruling],
-  index: Size,
-) {
-  require adds_rebuttals(attacks, rebutted, tried), is_correct(tried, found)
-  require adds_rebuttals(attacks, rebutted, other), is_correct(other, others)
-  require index < attacks.attackers.size
-  decreases found[index].step
-
-  claim found[index].verdict is :undecided or others[index].verdict == found[index].verdict
-
-  rebutted_claim_falls(attacks, rebutted, tried, found, index)
-  rebutted_claim_falls(attacks, rebutted, other, others, index)
-  prove every attacker in attacks.attackers[index] {
-    if found[attacker].step < found[index].step {
-      found[attacker].verdict is :undecided or others[attacker].verdict == found[attacker].verdict
-    }
-  } by {
-    if found[attacker].step < found[index].step {
-      settled_verdict_carries_over(attacks, rebutted, tried, found, other, others, attacker)
-    }
-  }
-}
-
-// Any other claim has the attackers that it had.
-proof fn rebutted_claim_falls(
-  attacks: Graph,
-  rebutted: [Size],
-  tried: Graph,
-  found: [Ruling],
-  index: Size,
-) {
-  require adds_rebuttals(attacks, rebutted, tried), is_correct(tried, found)
-  require index < attacks.attackers.size
-
-  claim if rebutted.has(index) {
-    has_verdict(found, index, :falls)
-  } else {
-    (every attacker in tried.attackers[index] { attacks.attackers[index].has(attacker) })
-      and every attacker in attacks.attackers[index] { tried.attackers[index].has(attacker) }
-  }
-
-  prove every added in attacks.attackers.size..found.size { has_verdict(found, added, :stands) }
 }
 
 proof fn taking_one_back(attacks: Graph, plan: [Size], at: Size, before: Graph, after: Graph) {
