@@ -3,6 +3,7 @@ import json
 import os
 import pty
 import select
+import signal
 import subprocess
 import tempfile
 import termios
@@ -73,3 +74,14 @@ class Screen:
             os.write(self.terminal, burst.encode())
             later = time.monotonic() + 0.5
             self.wait_until(lambda: time.monotonic() > later)
+
+    def end(self, how):
+        """Closes the terminal or sends SIGTERM, and returns the names of the files that are left."""
+        if how == "close":
+            os.close(self.terminal)
+            self.terminal = None
+        else:
+            self.child.send_signal(signal.SIGTERM)
+
+        self.wait_until(lambda: self.child.poll() is not None, seconds=10)
+        return sorted(path.name for path in self.folder.iterdir())
