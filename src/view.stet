@@ -6,7 +6,9 @@ import ./app { App, Prompt }
 import ./keys
 import ./notice { Notice }
 import ./outline { Row }
+import ./plans
 import ./reasons
+import ./rescue
 import ./verdicts { Verdict }
 
 // Deeper claims show their depth as a number, so that their text stays on the screen.
@@ -25,6 +27,10 @@ table verdict_style(verdict: Verdict) -> Style {
 
 // This runs several times for each key, so it changes the state only inside a handler.
 pub fn show(edit state: App) {
+  // No key runs a search. That can take minutes, and closing the terminal has to be able to stop it.
+  claim never uses rescue.targets_of_each
+  claim never uses plans.find
+
   keys.split_editing_keys(edit state)
   header(state)
   ui.with_size((columns, _) => {

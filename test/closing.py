@@ -34,12 +34,40 @@ def unsaved_work_is_copied(rows, slow_key, how):
         assert screen.map.read_text() == theirs
 
 
+def after_burst(middle, keys, how):
+    """Types the keys at once. A proposal that stands is in the first row, above one long exchange."""
+    numbers = [*range(1, 21), *middle, *range(19981, 20001)]
+    rows = [(20001, None, [])] + [(n, under, []) for n, under in zip(numbers, [None] + numbers)]
+    with Screen(rows) as screen:
+        (screen.folder / "map.summary.md").write_text("My notes")
+        screen.press(keys)
+        if how == "q":
+            screen.press("q")
+            screen.wait_until(lambda: screen.child.poll() is not None)
+        else:
+            assert screen.end(how) == ["map.json", "map.summary.md"]
+
+        return {n: (text, under if n != 19981 else None) for n, (text, under) in claims_in(screen.map).items() if n not in middle}
+
+
+GESTURES = ["j", "k", "r", "r", "g", "\x1b", "u", "U", "J", "K", "xy", "xn", "/3\r", "\x1b[B", "\t\x1b[B\t", "??"]
+GESTURES += ["nNew\r/1\r", "aNo\r", "aNo\r", "e ab\x1bbc\r", "eGone\x1b", "l/6\r\r", "M/2\r\r", "m/20001\r\r"]
+
+
+def any_keys_do_what_they_would_have(seed):
+    """The same keys on a short exchange, with nothing closed, say what's right."""
+    rng = random.Random(seed)
+    keys = "j" + "".join(rng.choice(GESTURES) for _ in range(12)) + "e last\r"
+    how = ["close", "term"][seed % 2]
+    assert after_burst(range(21, 19981), keys, how) == after_burst([], keys, "q"), (seed, keys)
+
+
 CASES = [
     (a_change_is_saved, "close"),
     (a_change_is_saved, "term"),
     (unsaved_work_is_copied, LONG, "\x1b[H", "close"),
     (unsaved_work_is_copied, MANY, "x", "term"),
-]
+] + [(any_keys_do_what_they_would_have, seed) for seed in range(12)]
 
 
 def run(case):

@@ -14,7 +14,7 @@ from pathlib import Path
 def map_json(rows):
     """Each row is a claim's number, its parent's and those of its links."""
     claims = [{"number": n, "text": f"Point {n}", "under": under, "links": links} for n, under, links in rows]
-    return json.dumps({"next_number": len(rows) + 1, "claims": claims})
+    return json.dumps({"next_number": max(rows)[0] + 1, "claims": claims})
 
 
 def exchange(size):
