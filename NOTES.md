@@ -1,7 +1,7 @@
 # Notes
 
 ## Open question
-- Where should a merge leave a kept claim that's nested under the duplicate? It can't keep its place, since its parent would be gone, or would end up under it (rule 6). For now it takes the duplicate's place. The merge could be refused instead, as such a move is.
+- What should give way if the keys that are waiting when the terminal closes need more than the 10 seconds in which the program has to end? Rule 17 can't then hold too. It takes hundreds of changes typed ahead on a huge map, or an `r` in a huge tangle. For now the program ends in time, saves the changes that it got to, and says that it dropped the rest.
 
 ## Rules that must always hold
 1. A claim stands exactly when all its attackers have fallen, and falls exactly when a standing claim attacks it.
@@ -20,6 +20,7 @@
 14. One `u` takes back a whole merge, and `U` makes it again.
 15. My keys do the same however fast they arrive, but for those that README.md names.
 16. No summary is exported from a map that someone else has since changed.
+17. Closing the terminal never loses a change that I've made.
 
 ## Other rules
 - A proposal is a claim that isn't nested under another.
@@ -53,5 +54,6 @@
 - `x` exports at once if no file has the summary's name, or that file holds exactly what this run last exported or what would be written now. Otherwise it asks, naming the file. `y` replaces it, and Ctrl-C ends the program. Any other key says that nothing was exported, and does nothing else.
 - `x` asks about a file that it can't read, too. Only a plain, lowercase `y` is a yes. A paste counts as another key, and the mouse leaves the question open.
 - An export saves the map first, so that a crash can't free a number that it gives. If that save fails, the export still goes ahead, unless someone else has changed the map's file. A file that's missing or can't be read doesn't count as changed.
-- The screen may wait for an export, in which each proposal gets the search's whole limit.
+- Once the terminal has closed, an export that's cut short still takes the next key as an answer, if it would have asked. A summary's file that ends with this map's "Every claim" then counts as what would be written now.
+- If the terminal takes no output for a second after a signal, the program exits with 1 once it has saved or copied the map, and prints nothing.
 - An export over the map itself is refused, without asking.

@@ -66,7 +66,19 @@ A claim's objections, with the claims behind them, fall into groups that only th
 - The search always finishes on a map without cross-links, or with up to 16 claims.
 - It finished on all but one of 5,400 random debates of 150 claims and 15 cross-links, and none took more than 0.06 s.
 - With 2,000 claims and as many cross-links it usually stops early, and the advice takes about 0.3 s.
-- A summary plans for each proposal in turn, and the screen waits for an export. With 100 proposals behind one tangle, that took 2.5 s.
+- Claims that no attack joins to a claim don't slow its plan or its ★s.
+
+## Waiting and closing
+
+The screen waits, with no sign that it's busy, while it looks for the ★s or the plan of a claim that doesn't stand. That's when a map opens, after each change, undo or redo, when the cursor enters another thread, and when a pin begins or ends. It also waits for an export, and again after `y`. Keys that you type meanwhile are kept, and take effect in order.
+
+- The search for ★s can take quadratic time, for one proposal or for all of them. The slowest shapes in test/large.py take about 0.3 s with 2,000 claims and 7 s with 10,000, plans included. One exchange of 20,000 claims takes 12 to 18 s.
+- A summary plans for each proposal in turn, each with the whole limit. One of 100 proposals behind a tangle has taken from 8 to 11 s, and more proposals take longer.
+- Apart from those searches, opening a map of 10,000 claims, merging two and saving takes up to about a second.
+
+You needn't wait before you close the terminal, or send SIGTERM. A search or an export then gets one more second, and an export that's cut short leaves the summary as it was. The keys that have been read are still carried out, and the map is saved, or else copied once. The program ends within 10 seconds.
+
+So those keys have 6 seconds. On a map of 20,000 claims, that's enough for about 500 changes. An `r` among them may need the whole search for ★s, if its plan would say "at most". If time runs out, the map is saved as far as it has got, and the program says "there wasn't time for the last keys". Once a search has been cut short, rows lose their stars, so a click or a page key may land on another row than it would have.
 
 ## What's proved
 
@@ -101,12 +113,12 @@ The order of siblings on the screen is only tested. So are the order of links af
 
 **What the screen is drawn from**
 
-- After every change, undo, redo and move of the cursor, the verdicts, the outline and the ★s are those of the present map, and any plan has been checked on that map.
+- After every change, undo, redo and move of the cursor, the verdicts, the outline and any ★s are those of the present map, and any plan has been checked on that map.
 - The stars and the plan are for the pinned claim, or else for the cursor's proposal, unless that stands. No pin is left on a claim that has been rescued, deleted or merged into another.
-- An objection that you enter rescues the claim that the stars are for exactly when its target had a ★.
+- Once the stars have been found, an objection that you enter rescues the claim that they're for exactly when its target had a ★.
 - Enter makes the very map that a preview is worked out from. Comparing two maps finds exactly the claims whose verdicts differ.
 
-Drawing all this, wording the previews, notices and advice, counting the changes or the numbers that don't fit on a line, and previewing the target that the cursor is on are only tested.
+Waiting for the stars before the screen is drawn, drawing all this, wording the previews, notices and advice, counting the changes or the numbers that don't fit on a line, and previewing the target that the cursor is on are only tested.
 
 **Reasons**
 
@@ -119,7 +131,7 @@ The sentences, and the rest of the summary, are only tested.
 **Saving**
 
 - What's saved is a valid map, and reopens with the same claims, nesting, links and next number. Turning it into JSON and back, and the order of siblings, are only tested.
-- A changed map counts as unsaved until that very map has been written to its file. A save is tried before each export of it. That one is also tried soon, and at exit, is only tested.
+- A changed map counts as unsaved until that very map has been written to its file. A save is tried before each export of it. That one is also tried soon, and at exit, and that closing loses no key that has been read, are only tested.
 - A save replaces a file only if, when it looks, that holds what the program remembers reading or writing. That it remembers rightly, and that two copies of this program take turns to save, are only tested. An editor's write in the instant after that look can be lost.
 - Unless it's confirmed, an export replaces a file only if, when it looks, that holds the same text or the last that the program remembers exporting. Only an answer of yes confirms an export, and only one. That `y` alone is a yes, that the question is asked just when it should be, and that an export spares the map are only tested.
 - A summary is written only if the map's file, when it's looked at after the summary has been made, holds what the program remembers reading or writing, or is missing or can't be read. A change in the instant after that look is missed. The refusal's wording, and that it asks nothing, are only tested.
@@ -131,6 +143,4 @@ That a claim's words are one printable line, and that the cursor and the target 
 
 ## How the rest is tested
 
-Generated sessions of keys are run beside a slow, plain model (src/screen.tests). After each gesture, the rows, marks, stars, advice, totals and cursor on the screen have to match it, and so does each preview and notice. Those that list changes are read at every width where their wording should change. Generated maps check each change, each sentence of a reason and whole summaries against the same model. Plans are compared with trying every set of claims, on maps of up to 16. On larger ones, each claim is rebutted in turn, to see that just the ☆s shorten the plan. The real program is also run on a simulated machine, with crashes, a full disk, a file that's edited behind its back, and two copies at once. Scripts in test/ run the built program on large maps, and on maps behind links.
-
-The search for ★s can take quadratic time, for one proposal or for all of them. The slowest shapes in test/large.py take about 0.3 s with 2,000 claims and 7 s with 10,000, plans included. The screen waits for it after each change. Apart from that search, opening a map of 10,000 claims, merging two and saving takes up to about a second.
+Generated sessions of keys are run beside a slow, plain model (src/screen.tests). After each gesture, the rows, marks, stars, advice, totals and cursor on the screen have to match it, and so does each preview and notice. Those that list changes are read at every width where their wording should change. Generated maps check each change, each sentence of a reason and whole summaries against the same model. Plans are compared with trying every set of claims, on maps of up to 16. On larger ones, each claim is rebutted in turn, to see that just the ☆s shorten the plan. The real program is also run on a simulated machine, with crashes, a full disk, a file that's edited behind its back, and two copies at once. Keys typed in one burst are compared with the same keys typed slowly. Scripts in test/ run the built program on large maps and on maps behind links, time maps against their separate parts, and close the terminal while the screen is busy.

@@ -4,6 +4,7 @@ import ./debate { Claim, Debate, Direction }
 import ./judged { Judged }
 import ./notice { Notice }
 import ./outline { Outline }
+import ./rescue
 import ./stars { Stars }
 import ./verdicts
 import ./wording
@@ -31,6 +32,8 @@ pub type App {
   pub readonly mode: Mode = :browsing,
   pub readonly held: Held? = none,
   pub readonly stars: Stars,
+  // The cursor has yet to go to the next highlight, since they're still awaited.
+  pub readonly is_seeking: Bool = false,
   pub typed: Text = "",
   // What the last key did.
   pub notice: Notice = Notice(),
@@ -93,7 +96,7 @@ pub fn App.new(take source: Debate) -> App {
   selected = layout.rows.first()?.index
   App {
     selected,
-    stars: Stars {}.updated(map, layout, selected),
+    stars: Stars {}.updated(map, layout, selected).searched(map, selected),
     map: Frozen.of(map),
     outline: Frozen.of(layout),
   }
@@ -113,16 +116,33 @@ pub fn App.move_cursor(edit self, rows: Int) {
   if @outline.rows.get(@outline.position(index) + rows) is some(row) { @select(row.index) }
 }
 
+// Finds the stars that are awaited, which can take very long.
+pub fn App.find_stars(edit self) {
+  claim @stars.awaited is none
+
+  @stars = @stars.searched(@map.value, @selected)
+}
+
 pub fn App.go_to_highlight(edit self) {
-  index = @selected else return
+  @is_seeking = @stars.awaited is not none
   shown = @stars.highlights else return
-  next = @outline.next_where(
-    index,
-    other => shown.rescue.has_star(other) or shown.rescue.has_step(other),
-  ) else return
+  @go_to_next(shown.goal, other => shown.rescue.has_star(other) or shown.rescue.has_step(other))
+}
+
+// Goes to the next of the highlights that are awaited, by a search that's usually quick.
+pub fn App.finish_seeking(edit self) {
+  @is_seeking = false
+  goal = @stars.awaited else return
+  marked = Set.of(rescue.stars_or_steps(@map.value, goal))
+  @go_to_next(goal, other => marked.has(other))
+}
+
+fn App.go_to_next(edit self, goal: Size, is_highlighted: fn(Size) -> Bool) {
+  index = @selected else return
+  next = @outline.next_where(index, is_highlighted) else return
 
   // In another thread, the highlights would switch to that thread's proposal.
-  if @outline.proposal(next) != shown.goal { @set_pin(@map.debate.claims[shown.goal].number) }
+  if @outline.proposal(next) != goal { @set_pin(@map.debate.claims[goal].number) }
   @select(next)
 }
 

@@ -23,13 +23,31 @@ pub fn Driver.new(source: Debate, size: (Int, Int) = (80, 24)) -> Driver {
 }
 
 pub fn Driver.press(edit self, typed: Str) {
-  var keys = Keyboard.new()
-  @session.send_keys(concat([keys.push(typed), keys.flush()]).utf8_lossy())
+  @send(typed)
   edit state = @state
-  frame = @session.render((edit provider) => with ui.View = edit provider { view.show(edit state) })
+  frame = @session.render((edit provider) => with ui.View = edit provider {
+    view.show(edit state)
+    state.find_stars()
+  })
+
   @screen = frame.text()
   @selection = ui.highlighted_text(frame)
   @runs = frame.runs().flat_map(row => row)
+}
+
+// Types as into a terminal that has closed, where there's no time to find the stars.
+pub fn Driver.press_unseen(edit self, typed: Str) {
+  @send(typed)
+  edit state = @state
+  _ = @session.render((edit provider) => with ui.View = edit provider {
+    view.show(edit state, is_seen: false)
+    if state.is_seeking { state.finish_seeking() }
+  })
+}
+
+fn Driver.send(edit self, typed: Str) {
+  var keys = Keyboard.new()
+  @session.send_keys(concat([keys.push(typed), keys.flush()]).utf8_lossy())
 }
 
 pub fn Driver.resize(edit self, size: (Int, Int)) {

@@ -4,10 +4,11 @@
 import cli
 import io
 import screen_io { ScreenIo }
+import sockets
 import tasks
 import terminal
 import extra/term_ui as ui
-import ./app { App }
+import ./app { App, ExportRequest }
 import ./debate { Debate }
 import ./judged { Judged }
 import ./map_file { MapFile }
@@ -41,11 +42,24 @@ claim never uses files except [
 claim never uses SummaryFile.overwrite except [export_if_requested]
 claim never uses SummaryFile.save_if_harmless except [export_if_requested]
 
-// How long the program has to finish after a signal such as SIGTERM.
-const time_to_stop = 5s
+// How long these may go on after the terminal has closed, or a signal such as SIGTERM has come: the
+// search for stars and an export, the keys that are left, and the whole program.
+const time_to_search = 1s
+const time_for_keys = 6s
+const time_to_stop = 8s
+
 const save_interval = 250ms
 
-type State { app: App, file: MapFile, summary: SummaryFile = SummaryFile.new() }
+type State {
+  app: App,
+  file: MapFile,
+  summary: SummaryFile = SummaryFile.new(),
+  // Once the terminal has closed, there may not be time for these.
+  has_skipped_export: Bool = false,
+  has_dropped_keys: Bool = false,
+  // What became of a map that couldn't be saved at exit.
+  copy_outcome: Text? = none,
+}
 
 // The user can go on working after a failure, and the save is tried again.
 fn autosave(path: Path, edit state: State) {
@@ -74,10 +88,14 @@ Outdated is Shown {
   fn text(self) -> LogLine { "someone else has changed the map's file." }
 }
 
+// Returns none if it's cut short.
+fn make_summary(map: Frozen<Judged>) -> Text? {
+  typeahead.compute(time_to_search, () => summary.markdown(map.value))
+}
+
 spec fn is_still_current(map_path: Path) -> Bool {
-  summary.markdown called and after summary.markdown(_) returned _ {
-    last MapFile.is_outdated(_, map_path) returned false
-  }
+  make_summary called
+    and after make_summary(_) returned _ { last MapFile.is_outdated(_, map_path) returned false }
 }
 
 fn export_if_requested(map_path: Path, name: Str, edit state: State) {
@@ -91,6 +109,7 @@ fn export_if_requested(map_path: Path, name: Str, edit state: State) {
   // No summary is exported from a map that someone else has changed, even while it was being made.
   claim before SummaryFile.overwrite(_, _, _) { is_still_current(map_path) }
   claim before SummaryFile.save_if_harmless(_, _, _) { is_still_current(map_path) }
+  claim never uses summary.markdown except [make_summary]
 
   // A yes is good for one export.
   claim state.app.export_request is none
@@ -108,8 +127,9 @@ fn export_if_requested(map_path: Path, name: Str, edit state: State) {
     return
   }
 
-  page = summary.markdown(state.app.map.value)
+  finished = make_summary(state.app.map)
   if state.file.is_outdated(map_path) { fail Outdated {} }
+  page = finished else return skip_export(path, file_name, request, edit state)
   if request is :confirmed {
     state.summary.overwrite(path, page)
   } else if not state.summary.save_if_harmless(path, page) {
@@ -119,44 +139,108 @@ fn export_if_requested(map_path: Path, name: Str, edit state: State) {
   state.app.notice = Notice("Exported to {file_name}.")
 }
 
+// An export that's cut short writes nothing. It still asks if it would have, since the next key may
+// be the answer.
+fn skip_export(path: Path, file_name: Str, request: ExportRequest, edit state: State) {
+  if request is :unconfirmed
+      and not state.has_skipped_export
+      and state.summary.foreign_text(path) is some(held)
+      and not summary.could_be(state.app.map.value, held) {
+    return state.app.ask_before_export(file_name)
+  }
+
+  state.has_skipped_export = true
+}
+
+fn search_if_needed(edit state: App) {
+  // The keys after an `r` depend on where it goes, so it gets all their time.
+  if state.is_seeking {
+    state = typeahead.compute(time_for_keys, () => {
+      var next = copy state
+      next.finish_seeking()
+      next
+    }) else return
+  }
+
+  if state.stars.awaited is not none {
+    state = typeahead.compute(time_to_search, () => {
+      var next = copy state
+      next.find_stars()
+      next
+    }) else return
+  }
+}
+
 fn run_view(path: Path, name: Str, edit state: State) -> ui.Ending {
   ui.run(edit state, (edit draft, edit provider) => with ui.View = edit provider {
-    view.show(edit draft.app)
+    _ = tasks.yield_now()  // However many keys are waiting, more are read, and a signal is noticed.
+    view.show(edit draft.app, is_seen: not typeahead.is_closed())
+    search_if_needed(edit draft.app)
     export_if_requested(path, name, edit draft) catch e {
       draft.app.notice = Notice("Can't export: {e}")
     }
 
     if draft.app.is_unsaved and ui.every("save", save_interval) { autosave(path, edit draft) }
+    if typeahead.time_left(time_for_keys) <= 0s {
+      draft.has_dropped_keys = true
+      ui.quit()
+    }
   })
 }
 
-// Takes over the terminal, runs the view until it ends, and then puts the terminal back.
+// If the map can't be saved, it's copied.
+fn save_at_exit(path: Path, name: Str, edit state: State) {
+  if state.app.is_unsaved { autosave(path, edit state) }
+  if state.app.is_unsaved {
+    state.copy_outcome = (
+      "a copy of the map is in " + map_file.save_copy(name, state.app.map.debate)
+    ) catch e {
+      "can't write a copy of the map: {e}"
+    }
+  }
+}
+
+// Takes over the terminal, runs the view until it ends, and then puts the terminal back. The work
+// is saved first, while a signal can't end the program, and before a write to the terminal can
+// hang.
 fn run_on_screen(path: Path, name: Str, edit state: State) -> ui.Ending {
-  (ending, received) = terminal.full_screen(time_to_stop, screen => {
+  (ending, _) = terminal.full_screen(time_to_stop, screen => {
     with ScreenIo = screen.io(), Typeahead = typeahead.Backlog.new() {
+      // A signal stops only the reading. The view ends once it has taken the last key.
       tasks.cancel_when(
-        () => with ScreenIo = typeahead.Relay {} { run_view(path, name, edit state) },
-        () => {
-          typeahead.read_keys()
-          _ = tasks.sleep(forever)  // The view still has to take the last keys.
-        },
+        () => tasks.uncanceled(forever, () => {
+          how = with ScreenIo = typeahead.Relay {} { run_view(path, name, edit state) }
+          save_at_exit(path, name, edit state)
+          typeahead.finish_output()
+          how
+        }),
+        () => typeahead.read_keys(),
       )
     }
   })
 
-  // If a signal stopped the program, it exits by that signal once main has returned.
-  if received is some(signal) { Signals.exit_with_signal(signal) }
   ending
 }
 
-// Keeps a map that can't be saved. The copy comes first, since the terminal may have been closed.
-fn salvage(name: Str, source: Debate) {
-  outcome = ("a copy of the map is in " + map_file.save_copy(name, source)) catch e {
-    "can't write a copy of the map: {e}"
+fn edit_map(path: Path, name: Str, take state: State) -> u8 {
+  exit_code: u8 = match run_on_screen(path, name, edit state) {
+    :quit => 0
+    :interrupted => 130  // as a shell reports Ctrl-C
+  } catch e {
+    io.report(1, "objections: can't use the terminal: {e}")
   }
 
-  Console.print(source.to_json())
-  io.print_error("objections: {outcome}")
+  if state.copy_outcome is some(outcome) and state.app.save_error is some(reason) {
+    Console.print(state.app.map.debate.to_json())
+    io.print_error("objections: {outcome}")
+    io.print_error("objections: can't save the map, so it's printed above: {reason}")
+  }
+
+  if state.has_dropped_keys {
+    io.print_error("objections: there wasn't time for the last keys")
+  }
+
+  if state.app.is_unsaved or state.has_dropped_keys { 1 } else { exit_code }
 }
 
 fn main() -> u8 {
@@ -178,21 +262,14 @@ fn main() -> u8 {
     return 0
   }
 
-  name = short_name(options.file.text())
-  var state = State { app: App.new(opened), file }
-  exit_code: u8 = match run_on_screen(path, name, edit state) {
-    :quit => 0
-    :interrupted => 130  // as a shell reports Ctrl-C
-  } catch e {
-    io.report(1, "objections: can't use the terminal: {e}")
-  }
+  state = State { app: App.new(opened), file }
 
-  if state.app.is_unsaved {
-    state.file.save(path, state.app.map.debate) catch e {
-      salvage(name, state.app.map.debate)
-      return io.report(1, "objections: can't save the map, so it's printed above: {e}")
-    }
-  }
+  // The time to stop also covers printing a map that can't be saved.
+  (exit_code, received) = sockets.until_signal([:term, :int, :hup, :quit], time_to_stop, () => {
+    edit_map(path, short_name(options.file.text()), state)
+  })
 
+  // If a signal stopped the program, it exits by that signal once main has returned.
+  if received is some(signal) { Signals.exit_with_signal(signal) }
   exit_code
 }

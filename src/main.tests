@@ -125,8 +125,31 @@ test "work that can't be saved outlives a terminal that's closed" with scenarios
     press(process, "nMine\r", "Not saved")
     process.close_output()
     process.signal(:hup)
-    expect process.wait_for_exit(1s) == 141  // The simulated output closes as a pipe does.
+    expect process.wait_for_exit(1s) == 129
     expect read_file("map.1.unsaved.json") == samples.parse("Mine").to_json()
+  })
+}
+
+test "a save that works in the end leaves no copy, however the program ends" with scenarios {
+  ending = each(unix.SignalKind.term, unix.SignalKind.hup)
+  scenarios.run(main, autostart: false, () => {
+    process = start()
+    main_host().edit_disk(disk => disk.denied = ["map.json"])
+    press(process, "nShip\raWait\r", "Not saved")
+    main_host().edit_disk(disk => disk.denied = [])
+    process.signal(ending)
+    expect process.wait_for_exit(1s) == ending.exit_code() and saved_outline() == "Ship\n  Wait"
+    expect read_file("map.1.unsaved.json") is none
+  })
+}
+
+test "keys that arrive with the end of the input are all taken, even an export" with scenarios {
+  scenarios.run(main, autostart: false, () => {
+    process = start()
+    process.type_text("nShip\raWait\rkraNo\rx")
+    process.close_input()
+    expect process.wait_for_exit(1s) == 130 and saved_outline() == "Ship\n  Wait\n    No"
+    expect read_file("map.summary.md")?.contains("Proposal #1 stands") == true
   })
 }
 

@@ -97,6 +97,15 @@ pub fn Rescue.new(map: Judged, goal: Size, take found: List<Size>) -> Rescue {
   :several(plans.find(map.graph, goal) else return :impossible)
 }
 
+// Returns the claims that have a ★ or a ☆. A ★ is a shortest plan of one claim, so trying each
+// single rebuttal is only needed if the search for those is cut short.
+pub fn stars_or_steps(map: Judged, goal: Size) -> List<Size> {
+  plan = plans.find(map.graph, goal) else return []
+  if plan.is_shortest { return plan.steps }
+  found = targets(map, goal)
+  if found.is_empty() { plan.steps } else { found }
+}
+
 // Rebutting this claim is enough.
 pub fn Rescue.has_star(self, index: Size) -> Bool { self is :single(found) and found.has(index) }
 

@@ -46,3 +46,26 @@ test "matches trying every rebuttal with the slow judge" (steps: List<Step>) {
     for target, outcome in outcomes { expect found.has(target) == (outcome[goal] is :stands) }
   }
 }
+
+fn expect_same_highlights(map: Judged, goal: Size) {
+  expect stars_or_steps(map, goal) == match Rescue.new(map, goal, targets(map, goal)) {
+    :single(found) => found
+    :several(plan) => plan.steps
+    :impossible => List<Size>()
+  }
+}
+
+test "the quick way finds the same stars or steps" (steps: List<Step>) {
+  map = Judged.new(after_steps(steps.first_items(30)))
+  for goal in 0..map.debate.size() {
+    if map.verdict(goal) is not :stands { expect_same_highlights(map, goal) }
+  }
+}
+
+test "the quick way finds the same steps when the search for a plan is cut short" {
+  set_time_limit(120s)
+  var sample = parse(samples.knot)
+  _ = sample.add("objection", 0)
+  expect plans.find(sample.graph(), 0)?.is_shortest == false
+  expect_same_highlights(Judged.new(sample), 0)
+}

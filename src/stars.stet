@@ -10,15 +10,16 @@ import ./verdicts { has_verdict }
 pub data Highlights { goal: Size, rescue: Rescue }
 
 // `pin` is the claim to rescue, if the user has chosen one. Otherwise it's the proposal above the
-// cursor.
-pub data Stars { pin: Number? = none, highlights: Highlights? = none }
+// cursor. That claim is `awaited` until a search has found its highlights.
+pub data Stars { pin: Number? = none, highlights: Highlights? = none, awaited: Size? = none }
 
 // These are the stars for this map, with the cursor on this claim.
 pub spec fn Stars.are_current(self, map: Judged, selected: Size?) -> Bool {
   (if @pin is some(number) { needs_rescue(map, number) })
     and @are_exact(map)
+    and (if @awaited is some(goal) { goal < map.rulings.size and @highlights is none })
     and every index in 0..map.rulings.size {
-      (@highlights is some(shown) and shown.goal == index)
+      ((@highlights is some(shown) and shown.goal == index) or @awaited == some(index))
         == (@is_goal(map, selected, index) and map.rulings[index].verdict is not :stands)
     }
 }
@@ -60,8 +61,17 @@ pub fn Stars.updated(take self, map: Judged, layout: Outline, selected: Size?) -
   goal = pinned else selected.map(index => layout.proposal(index)) else return Stars {}
   if map.verdict(goal) is :stands { return Stars {} }
   if @highlights?.goal == some(goal) { return Stars { pin, highlights: @highlights } }
+  Stars { pin, awaited: goal }
+}
+
+pub fn Stars.searched(take self, map: Judged, selected: Size?) -> Stars {
+  proved require @are_current(map, selected)
+
+  claim result.are_current(map, selected) and result.awaited is none and result.pin == old @pin
+
+  goal = @awaited else return self
   found = Rescue.new(map, goal, rescue.targets(map, goal))
-  Stars { pin, highlights: Highlights { goal, rescue: found } }
+  Stars { pin: @pin, highlights: Highlights { goal, rescue: found } }
 }
 
 // Returns the pinned goal, unless it has been rescued or deleted.

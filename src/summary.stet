@@ -22,6 +22,11 @@ pub fn markdown(map: Judged) -> Text {
   page + all_claims_section(map, rows.map(row => row.index))
 }
 
+// Whether the text ends as this map's summary does, which takes no search to tell.
+pub fn could_be(map: Judged, text: [u8]) -> Bool {
+  text.ends_with(all_claims_section(map, Outline.new(map.debate).rows.map(row => row.index)))
+}
+
 fn advice_by_goal(map: Judged, goals: [Size]) -> Map<Size, Text> {
   var advice = Map<Size, Text>()
   for group in map.graph.apart(goals) {

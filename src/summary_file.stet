@@ -38,6 +38,12 @@ pub fn SummaryFile.save_if_harmless(edit self, path: Path, page: [u8]) -> Bool {
   true
 }
 
+// Returns what the file holds, unless it's missing or is this run's last export.
+pub fn SummaryFile.foreign_text(self, path: Path) -> List<u8>? {
+  found = file_changes.snapshot(path) catch _ { return List<u8>() }
+  if found.bytes == @exported.value { none } else { found.bytes }
+}
+
 pub fn SummaryFile.overwrite(edit self, path: Path, page: [u8]) {
   claim if succeeds {
     @exported.value is some(kept) and kept == page

@@ -25,9 +25,12 @@ table verdict_style(verdict: Verdict) -> Style {
   :undecided => Style { color: :yellow }
 }
 
-// This runs several times for each key, so it changes the state only inside a handler.
-pub fn show(edit state: App) {
-  // No key runs a search. That can take minutes, and closing the terminal has to be able to stop it.
+// This runs several times for each key, so it changes the state only inside a handler. If the
+// screen isn't seen, it leaves out the reasons, the advice and the preview, which are slow on a
+// large map.
+pub fn show(edit state: App, is_seen: Bool = true) {
+  // No key runs a search. That can take minutes, and closing the terminal has to be able to stop
+  // it.
   claim never uses rescue.targets_of_each
   claim never uses plans.find
 
@@ -37,16 +40,21 @@ pub fn show(edit state: App) {
     if columns >= side_by_side_columns {
       ui.row(height: :fill, () => {
         outline_panel(edit state)
-        reasons_panel(state, :percent(40), :fill)
+        reasons_panel(state, is_seen, :percent(40), :fill)
       })
     } else {
       outline_panel(edit state)
-      reasons_panel(state, :fill, :percent(35))
+      reasons_panel(state, is_seen, :fill, :percent(35))
     }
   })
 
-  advice_line(state)
-  status_line(state)
+  if is_seen {
+    advice_line(state)
+    status_line(state)
+  } else {
+    ui.column(height: :fixed(2), () => {})
+  }
+
   if state.save_error is some(reason) {
     ui.text("Not saved: {reason}", style: Style { color: :red, bold: true })
   }
@@ -145,10 +153,10 @@ fn badge(state: App, index: Size) {
   ui.label("{verdict.mark} {state.map.debate.label(index)} ", style: verdict_style(verdict))
 }
 
-fn reasons_panel(state: App, width: ui.Length, height: ui.Length) {
+fn reasons_panel(state: App, is_seen: Bool, width: ui.Length, height: ui.Length) {
   selected = state.selected else return
   map = state.map.value
-  chain = reasons.chain(map, selected)
+  chain = if is_seen { reasons.chain(map, selected) } else { List<Size>() }
   ui.panel("Why {map.finding(selected)}", width: width, height: height, () => {
     // The list is named after the claim, so that each claim's reasons start at the top.
     ui.scroll_list("reasons {map.debate.label(selected)}", chain.size, at => ui.row(() => {

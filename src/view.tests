@@ -265,6 +265,25 @@ test "any keys leave the cursor on a claim, and can all be undone" (choices: Lis
   expect driver.state.map.debate == expected
 }
 
+test "keys do the same once the terminal has closed, with no stars and no reasons" (
+  choices: List<u8>,
+) {
+  gestures = [
+    "nx\r", "ay\r", "ay\r", "ez\r", "d", "m", "l", "M", "p", "j", "k", "J", "u", "U", "\r", "\x1b",
+    "r", "r", "r", "g", "\t", "\x1b[B", "\x1b[H", "\x1b[5~", "\x1b[6~", "\x1b[<0;9;7M\x1b[<0;9;7m",
+  ]
+  size = each((80, 24), (120, 12))
+  start = nested(List.filled_by(24, at => Size(at / 2 + 1)))
+  var seen = Driver.new(start, size), unseen = Driver.new(start, size)
+  for choice in choices.first_items(30) {
+    seen.press(gestures[choice % gestures.size])
+    unseen.press_unseen(gestures[choice % gestures.size])
+    expect unseen.state.map.debate == seen.state.map.debate
+    expect (unseen.state.selected, unseen.state.stars.pin)
+      == (seen.state.selected, seen.state.stars.pin)
+  }
+}
+
 test "the reasons follow the cursor, on a narrow screen or a wide one" {
   var driver = Driver.new(launch(), (each(80, 200), 24))
   expect driver.screen.contains("Ship on Friday — falls because #4 attacks it and stands.")

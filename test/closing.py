@@ -1,8 +1,11 @@
 #!/usr/bin/env python3
 """Closes the terminal, or sends SIGTERM, while the screen has many seconds of work left."""
 import multiprocessing
+import os
 import random
+import subprocess
 import sys
+import termios
 
 sys.dont_write_bytecode = True
 from helpers import Screen, claims_in, exchange, knot
@@ -32,6 +35,48 @@ def unsaved_work_is_copied(rows, slow_key, how):
         assert screen.end(how) == ["map.1.unsaved.json", "map.json"]
         assert claims_in(screen.folder / "map.1.unsaved.json") == expected
         assert screen.map.read_text() == theirs
+
+
+def an_export_is_cut_short(held, keys):
+    """The keys suit the question that x would ask, or that it wouldn't."""
+    with Screen(MANY) as screen:
+        summary = screen.folder / "map.summary.md"
+        if held == "the same":
+            held = subprocess.check_output([os.environ["PROGRAM"], screen.map, "--summary"], encoding="utf-8")
+        if held is not None:
+            summary.write_text(held, encoding="utf-8")
+
+        screen.press(keys, "nMine\r")
+        assert screen.end("close") == ["map.json"] + [summary.name] * (held is not None)
+        assert claims_in(screen.map)[116] == ("Mine", None)
+        assert held is None or summary.read_text(encoding="utf-8") == held
+
+
+def a_change_during_an_export_stops_it():
+    with Screen(MANY) as screen:
+        screen.press("x")
+        screen.map.write_text(screen.map.read_text() + "\n")
+        screen.wait_until(lambda: b"someone" in screen.output)
+        assert screen.end("term") == ["map.json"]
+
+
+def a_terminal_that_takes_no_output_stops_nothing(is_frozen):
+    """Otherwise it takes output until its buffer is full, which the printed map makes it."""
+    with Screen([(20001, None, [])] + LONG) as screen:
+        screen.map.write_text(screen.map.read_text() + "\n")
+        screen.press("je Mine\r")
+        if is_frozen:
+            termios.tcflow(os.open(screen.device, os.O_RDWR | os.O_NOCTTY), termios.TCOOFF)
+        screen.child.terminate()
+        screen.child.wait(10)
+        assert claims_in(screen.folder / "map.1.unsaved.json")[1] == ("Point 1 Mine", None)
+
+
+def too_many_keys_still_end_in_time():
+    with Screen([(20001, None, [])] + LONG) as screen:
+        screen.press("je Mine\r" + "e!\r" * 10000)
+        assert screen.end("term") == ["map.json"] and b"there wasn't time for the last keys" in screen.output
+        assert claims_in(screen.map)[1][0].startswith("Point 1 Mine")
 
 
 def after_burst(middle, keys, how):
@@ -67,6 +112,14 @@ CASES = [
     (a_change_is_saved, "term"),
     (unsaved_work_is_copied, LONG, "\x1b[H", "close"),
     (unsaved_work_is_copied, MANY, "x", "term"),
+    (an_export_is_cut_short, None, "x"),
+    (an_export_is_cut_short, "the same", "x"),
+    (an_export_is_cut_short, "My notes", "xy"),
+    (an_export_is_cut_short, "My notes", "xn"),
+    (a_change_during_an_export_stops_it,),
+    (a_terminal_that_takes_no_output_stops_nothing, True),
+    (a_terminal_that_takes_no_output_stops_nothing, False),
+    (too_many_keys_still_end_in_time,),
 ] + [(any_keys_do_what_they_would_have, seed) for seed in range(12)]
 
 

@@ -44,6 +44,7 @@ class Screen:
 
     def __enter__(self):
         self.terminal, theirs = pty.openpty()
+        self.device = os.ttyname(theirs)
         termios.tcsetwinsize(theirs, (24, 80))
 
         command = [os.environ["PROGRAM"], "map.json"]
