@@ -75,7 +75,6 @@ proof fn one_trial_is_enough(
 
   claim predicts(whole, targets, behind.indexes[goal], stands)
 
-  prove behind.rebuts_alike(places, targets)
   prove every trial: Trial {
     every extended: Graph {
       every rulings: List<Ruling> {
