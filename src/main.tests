@@ -731,6 +731,7 @@ const editing_keys: List<Text> = ["b", "f", "d", "\x7f"]
 
 test "Esc and any key do the same together as apart, wherever they're pressed" with scenarios {
   set_time_limit(120s)
+  run_as_written()  // The next test runs the same code with damaged input.
   (before, is_typing) =
     each(("g", false), ("jMj", false), ("?", false), ("x", false), ("e two", true))
   key = each(all_keys)

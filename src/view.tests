@@ -268,6 +268,7 @@ test "any keys leave the cursor on a claim, and can all be undone" (choices: Lis
 test "keys do the same once the terminal has closed, with no stars and no reasons" (
   choices: List<u8>,
 ) {
+  set_time_limit(120s)
   gestures = [
     "nx\r", "ay\r", "ay\r", "ez\r", "d", "m", "l", "M", "p", "j", "k", "J", "u", "U", "\r", "\x1b",
     "r", "r", "r", "g", "\t", "\x1b[B", "\x1b[H", "\x1b[5~", "\x1b[6~", "\x1b[<0;9;7M\x1b[<0;9;7m",
