@@ -1,8 +1,5 @@
 # Notes
 
-## Open question
-- What should give way if the keys that are waiting when the terminal closes need more than the 10 seconds in which the program has to end? Rule 17 can't then hold too. It takes hundreds of changes typed ahead on a huge map, or an `r` in a huge tangle. For now the program ends in time, saves the changes that it got to, and says that it dropped the rest.
-
 ## Rules that must always hold
 1. A claim stands exactly when all its attackers have fallen, and falls exactly when a standing claim attacks it.
 2. A circle of attacks that nothing outside settles stays undecided. No verdict rests on itself.
@@ -20,7 +17,7 @@
 14. One `u` takes back a whole merge, and `U` makes it again.
 15. My keys do the same however fast they arrive, but for those that README.md names.
 16. No summary is exported from a map that someone else has since changed.
-17. Closing the terminal never loses a change that I've made.
+17. Closing the terminal never loses a change that I've made, unless the keys that are left need longer than the program has. It ends within 10 seconds, so the map is then saved as far as it got, and the program says that it dropped the rest.
 
 ## Other rules
 - A proposal is a claim that isn't nested under another.
