@@ -783,3 +783,89 @@ test "the terminal is put back after q or SIGTERM"
   _ = main()
   expect Stdout.out.contains("Objections") and Terminal.mode is :normal
 }
+
+test "the stars and the advice follow the cursor while a claim is held" with scenarios {
+  scenarios.run(main, autostart: false, () => {
+    write_file("map.json", samples.parse("Point 1\n  Point 2\nPoint 3\n  Point 4").to_json())
+    process = start()
+    press(process, "jmj", "★ To rescue #3, rebut #4.")
+    expect screen(process).contains("#2 Point 2 ◀ held")
+    expect screen(process).contains("#4 Point 4 ★ rebut to rescue #3")
+    expect screen(process).contains("If you press Enter, #1 stands.")
+    press(process, "\x1b", "★ To rescue #1, rebut #2.")
+    quit(process)
+  })
+}
+
+test "a claim that stands isn't pinned" with scenarios {
+  scenarios.run(main, autostart: false, () => {
+    write_file("map.json", small_map())
+    process = start()
+    press(process, "jg", "#2 stands, so it needs no rescue.")
+    expect screen(process).lines().has("★ To rescue #1, rebut #2.")
+    quit(process)
+  })
+}
+
+test "Esc and d together cancel a merge, and then delete the duplicate" with scenarios {
+  scenarios.run(main, autostart: false, () => {
+    write_file("map.json", small_map())
+    process = start()
+    press(process, "jjMk\x1bd", "Deleted 1 claim (u undoes). No verdict changed.")
+    quit(process)
+    expect saved_outline() == "Point 1\n  Point 2"
+  })
+}
+
+test "saving and exporting work again once someone's change is taken back" with scenarios {
+  scenarios.run(main, autostart: false, () => {
+    write_file("map.json", small_map())
+    process = start()
+    write_file("map.json", small_map() + "\n")
+    press(process, "nMine\r", "Not saved")
+    press(process, "x", stale)
+    write_file("map.json", small_map())
+    expect becomes_true(1s, () => not screen(process).contains("Not saved"))
+    press(process, "x", "Exported to map.summary.md.")
+    quit(process)
+    expect read_file("map.json") == samples.parse("Point 1\n  Point 2\nPoint 3\nMine").to_json()
+    expect read_file("map.1.unsaved.json") is none
+  })
+}
+
+test "y replaces what was written while its question was open" with scenarios {
+  scenarios.run(main, autostart: false, () => {
+    write_file("map.json", small_map())
+    write_file("map.summary.md", "My notes")
+    printed = run_command("map.json --summary").stdout
+    expect printed.contains("Proposal #1 falls") and read_file("map.summary.md") == "My notes"
+
+    process = start()
+    press(process, "x", "Replace map.summary.md?")
+    write_file("map.summary.md", "Later")
+    press(process, "y", "Exported to map.summary.md.")
+    expect read_file("map.summary.md") == printed
+    quit(process)
+  })
+}
+
+test "exporting a map that doesn't exist yet doesn't create it" with scenarios {
+  scenarios.run(main, autostart: false, () => {
+    process = start("m.json")
+    process.type_text("xq")
+    expect process.wait_for_exit(1s) == 0 and read_file("m.json") is none
+    expect read_file("m.summary.md")
+      == "# Map of Objections\n\n0 claims: 0 standing, 0 fallen, 0 undecided.\n"
+  })
+}
+
+test "it needs a file's name, and --help says so" with scenarios {
+  scenarios.run(main, autostart: false, () => {
+    bare = run_command("")
+    expect bare.exit_code == 2 and bare.stderr.contains("too few arguments")
+    help = run_command("--help")
+    expect help.exit_code == 0
+      and help.stdout.contains("FILE")
+      and help.stdout.contains("--summary")
+  })
+}

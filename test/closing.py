@@ -24,6 +24,14 @@ def a_change_is_saved(how):
         assert claims_in(screen.map) == expected
 
 
+def r_still_finds_its_star():
+    with Screen([(10001, None, [])] + exchange(10000)) as screen:
+        expected = claims_in(screen.map) | {10002: ("Mine", 2)}
+        screen.press("jraMine\r", pause=0.3)
+        assert screen.end("close") == ["map.json"]
+        assert claims_in(screen.map) == expected
+
+
 def unsaved_work_is_copied(rows, slow_key, how):
     with Screen(rows) as screen:
         expected = claims_in(screen.map) | {len(rows) + 1: ("Mine", None)}
@@ -110,6 +118,7 @@ def any_keys_do_what_they_would_have(seed):
 CASES = [
     (a_change_is_saved, "close"),
     (a_change_is_saved, "term"),
+    (r_still_finds_its_star,),
     (unsaved_work_is_copied, LONG, "\x1b[H", "close"),
     (unsaved_work_is_copied, MANY, "x", "term"),
     (an_export_is_cut_short, None, "x"),

@@ -69,11 +69,11 @@ class Screen:
                 except OSError:  # The program has ended.
                     pass
 
-    def press(self, *bursts):
-        """Types each burst and then pauses for half a second, without waiting for the screen."""
+    def press(self, *bursts, pause=0.5):
+        """Types each burst and then pauses for some seconds, without waiting for the screen."""
         for burst in bursts:
             os.write(self.terminal, burst.encode())
-            later = time.monotonic() + 0.5
+            later = time.monotonic() + pause
             self.wait_until(lambda: time.monotonic() > later)
 
     def end(self, how):
