@@ -9,6 +9,7 @@ import tasks
 import terminal
 import extra/term_ui as ui
 import ./app { App, ExportRequest }
+import ./closing { time_for_keys, time_to_search, time_to_stop }
 import ./debate { Debate }
 import ./judged { Judged }
 import ./map_file { MapFile }
@@ -41,12 +42,6 @@ claim never uses files except [
 
 claim never uses SummaryFile.overwrite except [export_if_requested]
 claim never uses SummaryFile.save_if_harmless except [export_if_requested]
-
-// How long these may go on after the terminal has closed, or a signal such as SIGTERM has come: the
-// search for stars and an export, the keys that are left, and the whole program.
-const time_to_search = 1s
-const time_for_keys = 6s
-const time_to_stop = 8s
 
 const save_interval = 250ms
 

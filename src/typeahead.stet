@@ -5,6 +5,7 @@
 import cores
 import screen_io { ScreenIo }
 import tasks
+import ./closing { time_for_output }
 import ./keyboard { Keyboard }
 
 const read_size = 65536
@@ -109,7 +110,7 @@ pub Relay is ScreenIo {
 // else, so the program ends here.
 pub fn finish_output() {
   if not is_closed() { return }
-  if tasks.limit_waits(1s, () => ScreenIo.draw(Typeahead.postponed())) is :timed_out {
+  if tasks.limit_waits(time_for_output, () => ScreenIo.draw(Typeahead.postponed())) is :timed_out {
     tasks.quit(1)
   }
 }
