@@ -114,11 +114,12 @@ The order of siblings on the screen is only tested. So are the order of links af
 **What the screen is drawn from**
 
 - After every change, undo, redo and move of the cursor, the verdicts, the outline and any ★s are those of the present map, and any plan has been checked on that map.
+- After each key, the stars have been found, unless the search for them was cut short. That only closing cuts one short is only tested.
 - The stars and the plan are for the pinned claim, or else for the cursor's proposal, unless that stands. No pin is left on a claim that has been rescued, deleted or merged into another.
 - Once the stars have been found, an objection that you enter rescues the claim that they're for exactly when its target had a ★.
 - Enter makes the very map that a preview is worked out from. Comparing two maps finds exactly the claims whose verdicts differ.
 
-Waiting for the stars before the screen is drawn, drawing all this, wording the previews, notices and advice, counting the changes or the numbers that don't fit on a line, and previewing the target that the cursor is on are only tested.
+Drawing all this, wording the previews, notices and advice, counting the changes or the numbers that don't fit on a line, and previewing the target that the cursor is on are only tested.
 
 **Reasons**
 

@@ -4,7 +4,6 @@ import ./debate { Claim, Debate, Direction }
 import ./judged { Judged }
 import ./notice { Notice }
 import ./outline { Outline }
-import ./rescue
 import ./stars { Stars }
 import ./verdicts
 import ./wording
@@ -32,15 +31,14 @@ pub type App {
   pub readonly mode: Mode = :browsing,
   pub readonly held: Held? = none,
   pub readonly stars: Stars,
-  // The cursor has yet to go to the next highlight, since they're still awaited.
-  pub readonly is_seeking: Bool = false,
   pub typed: Text = "",
   // What the last key did.
   pub notice: Notice = Notice(),
   pub readonly is_unsaved: Bool = false,
   // Why the last save failed. Unlike a notice, it stays until a save works.
   pub save_error: Text? = none,
-  // A request to main, which has the files.
+  // What `r` and `x` ask for can be slow, so it's done once the view has run.
+  is_jump_requested: Bool = false,
   pub readonly export_request: ExportRequest? = none,
   past: List<Version> = [],
   future: List<Version> = [],
@@ -118,28 +116,20 @@ pub fn App.move_cursor(edit self, rows: Int) {
 
 // Finds the stars that are awaited, which can take very long.
 pub fn App.find_stars(edit self) {
-  claim @stars.awaited is none
+  claim @stars.search is not :awaited(_)
 
   @stars = @stars.searched(@map.value, @selected)
 }
 
-pub fn App.go_to_highlight(edit self) {
-  @is_seeking = @stars.awaited is not none
-  shown = @stars.highlights else return
-  @go_to_next(shown.goal, other => shown.rescue.has_star(other) or shown.rescue.has_step(other))
-}
+pub fn App.request_jump(edit self) { @is_jump_requested = true }
 
-// Goes to the next of the highlights that are awaited, by a search that's usually quick.
-pub fn App.finish_seeking(edit self) {
-  @is_seeking = false
-  goal = @stars.awaited else return
-  marked = Set.of(rescue.stars_or_steps(@map.value, goal))
-  @go_to_next(goal, other => marked.has(other))
-}
+pub fn App.take_jump_request(edit self) -> Bool { replace(edit @is_jump_requested, false) }
 
-fn App.go_to_next(edit self, goal: Size, is_highlighted: fn(Size) -> Bool) {
-  index = @selected else return
-  next = @outline.next_where(index, is_highlighted) else return
+// Moves the cursor to the next of the claims that are highlighted.
+pub fn App.jump_to_next(edit self, highlighted: [Size]) {
+  (some(index), some(goal)) = (@selected, @stars.goal()) else return
+  marked = Set.of(highlighted)
+  next = @outline.next_where(index, other => marked.has(other)) else return
 
   // In another thread, the highlights would switch to that thread's proposal.
   if @outline.proposal(next) != goal { @set_pin(@map.debate.claims[goal].number) }
@@ -222,7 +212,7 @@ pub fn App.finish_typing(edit self) {
 
   // It rescues the goal if its target had a star, and otherwise doesn't.
   claim if old @mode is :typing(:objection) and @map.debate != was {
-    if old @selected is some(target) and old @stars.highlights is some(shown) {
+    if old @selected is some(target) and old @stars.search is :found(shown) {
       verdicts.has_verdict(@map.rulings, shown.goal, :stands) == shown.rescue.has_star(target)
     }
   }

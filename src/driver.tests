@@ -1,11 +1,13 @@
 // Types keys into the view, with no terminal.
 import extra/term_ui as ui
-import extra/tui { Color, Run }
+import extra/tui { Color, Frame, Run }
 import ./app { App }
+import ./closing { time_to_search }
 import ./debate { Debate }
 import ./keyboard { Keyboard }
 import ./samples { written }
-import ./view
+import ./typeahead { Backlog, Typeahead }
+import ./waiting
 
 // `selection` is the part of the screen that the cursor is on.
 pub data Driver {
@@ -23,31 +25,27 @@ pub fn Driver.new(source: Debate, size: (Int, Int) = (80, 24)) -> Driver {
 }
 
 pub fn Driver.press(edit self, typed: Str) {
-  @send(typed)
-  edit state = @state
-  frame = @session.render((edit provider) => with ui.View = edit provider {
-    view.show(edit state)
-    state.find_stars()
-  })
-
+  frame = with Typeahead = Backlog.new() { @frame_after(typed) }
   @screen = frame.text()
   @selection = ui.highlighted_text(frame)
   @runs = frame.runs().flat_map(row => row)
 }
 
-// Types as into a terminal that has closed, where there's no time to find the stars.
+// Types as into a terminal that closed too long ago for there to be time to find the stars.
 pub fn Driver.press_unseen(edit self, typed: Str) {
-  @send(typed)
-  edit state = @state
-  _ = @session.render((edit provider) => with ui.View = edit provider {
-    view.show(edit state, is_seen: false)
-    if state.is_seeking { state.finish_seeking() }
-  })
+  with Typeahead = Backlog.new() {
+    Typeahead.close(Clock.monotonic() - time_to_search)
+    _ = @frame_after(typed)
+  }
 }
 
-fn Driver.send(edit self, typed: Str) {
+fn Driver.frame_after(edit self, typed: Str) -> Frame {
   var keys = Keyboard.new()
   @session.send_keys(concat([keys.push(typed), keys.flush()]).utf8_lossy())
+  edit state = @state
+  @session.render((edit provider) => with ui.View = edit provider {
+    waiting.show_and_search(edit state)
+  })
 }
 
 pub fn Driver.resize(edit self, size: (Int, Int)) {

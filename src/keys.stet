@@ -34,7 +34,7 @@ pub fn browse(edit state: App) {
   if ui.is_pressed(:char('p')) { state.make_proposal() }
   if ui.is_pressed(:char('K')) { state.reorder(:up) }
   if ui.is_pressed(:char('J')) { state.reorder(:down) }
-  if ui.is_pressed(:char('r'), help: "go to ★") { state.go_to_highlight() }
+  if ui.is_pressed(:char('r'), help: "go to ★") { state.request_jump() }
   if ui.is_pressed(:char('g')) { state.pin_goal() }
   if ui.is_pressed(:escape) { state.escape() }
   if ui.is_pressed(:char('x'), help: "export") { state.request_export() }

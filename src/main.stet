@@ -17,7 +17,7 @@ import ./notice { Notice }
 import ./summary
 import ./summary_file { SummaryFile }
 import ./typeahead { Typeahead }
-import ./view
+import ./waiting
 
 // Maps a debate, and works out which claims stand. The map is saved in FILE as it changes.
 data Options {
@@ -147,30 +147,10 @@ fn skip_export(path: Path, file_name: Str, request: ExportRequest, edit state: S
   state.has_skipped_export = true
 }
 
-fn search_if_needed(edit state: App) {
-  // The keys after an `r` depend on where it goes, so it gets all their time.
-  if state.is_seeking {
-    state = typeahead.compute(time_for_keys, () => {
-      var next = copy state
-      next.finish_seeking()
-      next
-    }) else return
-  }
-
-  if state.stars.awaited is not none {
-    state = typeahead.compute(time_to_search, () => {
-      var next = copy state
-      next.find_stars()
-      next
-    }) else return
-  }
-}
-
 fn run_view(path: Path, name: Str, edit state: State) -> ui.Ending {
   ui.run(edit state, (edit draft, edit provider) => with ui.View = edit provider {
     _ = tasks.yield_now()  // However many keys are waiting, more are read, and a signal is noticed.
-    view.show(edit draft.app, is_seen: not typeahead.is_closed())
-    search_if_needed(edit draft.app)
+    waiting.show_and_search(edit draft.app)
     export_if_requested(path, name, edit draft) catch e {
       draft.app.notice = Notice("Can't export: {e}")
     }

@@ -97,13 +97,22 @@ pub fn Rescue.new(map: Judged, goal: Size, take found: List<Size>) -> Rescue {
   :several(plans.find(map.graph, goal) else return :impossible)
 }
 
-// Returns the claims that have a ★ or a ☆. A ★ is a shortest plan of one claim, so trying each
-// single rebuttal is only needed if the search for those is cut short.
+// Returns the claims that a Rescue would highlight. A ★ is a shortest plan of one claim, so trying
+// each single rebuttal is only needed if the search for those is cut short.
 pub fn stars_or_steps(map: Judged, goal: Size) -> List<Size> {
   plan = plans.find(map.graph, goal) else return []
   if plan.is_shortest { return plan.steps }
   found = targets(map, goal)
   if found.is_empty() { plan.steps } else { found }
+}
+
+// The claims that have a ★ or a ☆.
+pub fn Rescue.highlighted(self) -> List<Size> {
+  match self {
+    :single(found) => found
+    :several(plan) => plan.steps
+    :impossible => []
+  }
 }
 
 // Rebutting this claim is enough.

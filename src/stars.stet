@@ -9,17 +9,30 @@ import ./verdicts { has_verdict }
 // A claim that doesn't stand, and what would rescue it.
 pub data Highlights { goal: Size, rescue: Rescue }
 
+// How far the search for a goal's highlights has got. It's unneeded if the goal stands, or if the
+// map is empty.
+pub type Search = unneeded | awaited(goal: Size) | found(Highlights)
+
 // `pin` is the claim to rescue, if the user has chosen one. Otherwise it's the proposal above the
-// cursor. That claim is `awaited` until a search has found its highlights.
-pub data Stars { pin: Number? = none, highlights: Highlights? = none, awaited: Size? = none }
+// cursor.
+pub data Stars { pin: Number? = none, search: Search = :unneeded }
+
+// The claim to rescue, whether or not its highlights have been found.
+pub fn Stars.goal(self) -> Size? {
+  match @search {
+    :unneeded => none
+    :awaited(goal) => goal
+    :found(shown) => shown.goal
+  }
+}
 
 // These are the stars for this map, with the cursor on this claim.
 pub spec fn Stars.are_current(self, map: Judged, selected: Size?) -> Bool {
   (if @pin is some(number) { needs_rescue(map, number) })
     and @are_exact(map)
-    and (if @awaited is some(goal) { goal < map.rulings.size and @highlights is none })
+    and (if @goal() is some(goal) { goal < map.rulings.size })
     and every index in 0..map.rulings.size {
-      ((@highlights is some(shown) and shown.goal == index) or @awaited == some(index))
+      (@goal() == some(index))
         == (@is_goal(map, selected, index) and map.rulings[index].verdict is not :stands)
     }
 }
@@ -42,7 +55,7 @@ spec fn Stars.is_goal(self, map: Judged, selected: Size?, index: Size) -> Bool {
 
 // A claim has a ★ exactly when rebutting it would make the goal stand, and any plan works.
 pub spec fn Stars.are_exact(self, map: Judged) -> Bool {
-  if @highlights is some(shown) { shown.rescue.is_right(map.graph, shown.goal) }
+  if @search is :found(shown) { shown.rescue.is_right(map.graph, shown.goal) }
 }
 
 // The search is the slowest thing here, so its result is kept for as long as the goal is the same.
@@ -60,18 +73,19 @@ pub fn Stars.updated(take self, map: Judged, layout: Outline, selected: Size?) -
   pin = if pinned is none { none } else { @pin }
   goal = pinned else selected.map(index => layout.proposal(index)) else return Stars {}
   if map.verdict(goal) is :stands { return Stars {} }
-  if @highlights?.goal == some(goal) { return Stars { pin, highlights: @highlights } }
-  Stars { pin, awaited: goal }
+  Stars { pin, search: if @goal() == some(goal) { @search } else { :awaited(goal) } }
 }
 
 pub fn Stars.searched(take self, map: Judged, selected: Size?) -> Stars {
   proved require @are_current(map, selected)
 
-  claim result.are_current(map, selected) and result.awaited is none and result.pin == old @pin
+  claim result.are_current(map, selected)
+    and result.search is not :awaited(_)
+    and result.pin == old @pin
 
-  goal = @awaited else return self
+  :awaited(goal) = @search else return self
   found = Rescue.new(map, goal, rescue.targets(map, goal))
-  Stars { pin: @pin, highlights: Highlights { goal, rescue: found } }
+  Stars { pin: @pin, search: :found(Highlights { goal, rescue: found }) }
 }
 
 // Returns the pinned goal, unless it has been rescued or deleted.
@@ -88,7 +102,7 @@ pub proof fn objection_follows_stars(shown: Stars, before: Judged, target: Size,
   require after.debate.claims[size].parent == some(target),
     after.debate.claims[size].links.is_empty()
 
-  claim if shown.highlights is some(found) {
+  claim if shown.search is :found(found) {
     has_verdict(after.rulings, found.goal, :stands) == found.rescue.has_star(target)
   }
 

@@ -122,7 +122,7 @@ fn claim_row(state: App, row: Row) {
     })
   }
 
-  if state.stars.highlights is some(found) {
+  if state.stars.search is :found(found) {
     goal = state.map.debate.label(found.goal)
     if found.rescue.has_star(row.index) {
       runs.push(Run { text: " ★ rebut to rescue {goal}", style: highlight })
@@ -176,7 +176,7 @@ fn reasons_panel(state: App, is_seen: Bool, width: ui.Length, height: ui.Length)
 
 // This takes a row even when it's empty, so that the panels don't jump.
 fn advice_line(state: App) {
-  found = state.stars.highlights else return ui.label("")
+  :found(found) = state.stars.search else return ui.label("")
   pin = if state.stars.pin is none { "" } else { " (Pinned until Esc.)" }
   advice = found.rescue.advice(state.map.debate, found.goal)
   star = if found.rescue is :several(_) { "☆" } else { "★" }

@@ -265,6 +265,12 @@ test "any keys leave the cursor on a claim, and can all be undone" (choices: Lis
   expect driver.state.map.debate == expected
 }
 
+test "once the terminal has closed, r goes to a star that there was no time to find" {
+  var driver = Driver.new(launch())
+  driver.press_unseen("e!\rr")
+  expect driver.state.stars.search is :awaited(0) and driver.cursor_label() == "#4"
+}
+
 test "keys do the same once the terminal has closed, with no stars and no reasons" (
   choices: List<u8>,
 ) {
@@ -378,7 +384,7 @@ test "any fallen claim can be pinned as the goal, until it's deleted" {
   driver.press("jjgkd")
   expect driver.screen.contains("To rescue #3, rebut #4.")
   driver.press("jd")
-  expect driver.state.stars.pin is none and driver.state.stars.highlights is none
+  expect driver.state.stars.pin is none and driver.state.stars.search is :unneeded
 }
 
 test "a pin ends when its claim is rescued, and the stars go back to the proposal" {
