@@ -8,14 +8,14 @@ import sockets
 import tasks
 import terminal
 import extra/term_ui as ui
-import ./app { App, ExportRequest }
+import ./app { App }
 import ./closing { time_for_keys, time_to_search, time_to_stop }
 import ./debate { Debate }
 import ./judged { Judged }
 import ./map_file { MapFile }
 import ./notice { Notice }
 import ./summary
-import ./summary_file { SummaryFile }
+import ./summary_file { Draft, SummaryFile }
 import ./typeahead { Typeahead }
 import ./waiting
 
@@ -49,8 +49,7 @@ type State {
   app: App,
   file: MapFile,
   summary: SummaryFile = SummaryFile.new(),
-  // Once the terminal has closed, there may not be time for these.
-  has_skipped_export: Bool = false,
+  // Once the terminal has closed, there may not be time for them all.
   has_dropped_keys: Bool = false,
   // What became of a map that couldn't be saved at exit.
   copy_outcome: Text? = none,
@@ -83,9 +82,10 @@ Outdated is Shown {
   fn text(self) -> LogLine { "someone else has changed the map's file." }
 }
 
-// Returns none if it's cut short.
-fn make_summary(map: Frozen<Judged>) -> Text? {
-  typeahead.compute(time_to_search, () => summary.markdown(map.value))
+fn make_summary(map: Frozen<Judged>) -> Draft {
+  page =
+    typeahead.compute(time_to_search, () => summary.markdown(map.value)) else return :cut_short(map)
+  :finished(page.into_bytes())
 }
 
 spec fn is_still_current(map_path: Path) -> Bool {
@@ -122,29 +122,15 @@ fn export_if_requested(map_path: Path, name: Str, edit state: State) {
     return
   }
 
-  finished = make_summary(state.app.map)
+  draft = make_summary(state.app.map)
   if state.file.is_outdated(map_path) { fail Outdated {} }
-  page = finished else return skip_export(path, file_name, request, edit state)
   if request is :confirmed {
-    state.summary.overwrite(path, page)
-  } else if not state.summary.save_if_harmless(path, page) {
+    state.summary.overwrite(path, draft)
+  } else if not state.summary.save_if_harmless(path, draft) {
     return state.app.ask_before_export(file_name)
   }
 
-  state.app.notice = Notice("Exported to {file_name}.")
-}
-
-// An export that's cut short writes nothing. It still asks if it would have, since the next key may
-// be the answer.
-fn skip_export(path: Path, file_name: Str, request: ExportRequest, edit state: State) {
-  if request is :unconfirmed
-      and not state.has_skipped_export
-      and state.summary.foreign_text(path) is some(held)
-      and not summary.could_be(state.app.map.value, held) {
-    return state.app.ask_before_export(file_name)
-  }
-
-  state.has_skipped_export = true
+  if draft is :finished(_) { state.app.notice = Notice("Exported to {file_name}.") }
 }
 
 fn run_view(path: Path, name: Str, edit state: State) -> ui.Ending {
