@@ -3,7 +3,7 @@
 part proofs/excerpt
 
 import ./graph { Graph, adds_rebuttals }
-import ./verdicts { Ruling, has_verdict, is_correct }
+import ./verdicts { Ruling, has_verdict, is_correct, predicts }
 
 // In `graph`, a claim is known by its place in `indexes`. Claims keep their order, and so do each
 // one's attackers.

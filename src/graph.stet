@@ -79,33 +79,6 @@ pub fn Graph.remove_attack(edit self, attacker: Size, target: Size) {
   @attackers[target].retain(other => other != attacker)
 }
 
-// `extended` is `graph` with one more claim, which attacks just the target and isn't attacked.
-pub spec fn adds_rebuttal(graph: Graph, target: Int, extended: Graph) -> Bool {
-  size = graph.attackers.size
-  0 <= target < size
-    and extended.attackers.size == size + 1
-    and extended.attackers[size].size == 0
-    and every to in 0..size {
-      extended.attackers[to].has(size) == (to == target) and every from in 0..size {
-        extended.attackers[to].has(from) == graph.attackers[to].has(from)
-      }
-    }
-}
-
-pub fn Graph.with_rebuttal(self, target: Size) -> Graph {
-  require target < @size()
-
-  claim adds_rebuttal(self, target, result)
-
-  var extended = Graph {
-    attackers: @attackers + [List<Size>()],
-    targets: @targets + [List<Size>()],
-  }
-
-  extended.add_attack(@size(), target)
-  extended
-}
-
 // `extended` is `graph` with more claims, which aren't attacked. Between them, they attack just
 // those that are `rebutted`.
 pub spec fn adds_rebuttals(graph: Graph, rebutted: [Size], extended: Graph) -> Bool {

@@ -5,10 +5,10 @@
 part proofs/plans
 
 import ./branch { Branch, Cheapest }
-import ./excerpt { Excerpt, Trial }
+import ./excerpt { Excerpt, Trial, one_trial_is_enough, record_trial, was_tried }
 import ./front { Front }
 import ./graph { Graph, adds_rebuttals, rebuts_in_order }
-import ./verdicts { Ruling, has_verdict, is_correct, judge }
+import ./verdicts { judge, predicts }
 
 // Each branch that the search splits off costs as much work as its front has claims and attacks.
 // Without cross-links, nothing is split.
@@ -24,17 +24,6 @@ const max_trimming_rounds = 3
 // shortest plans, and `steps` has the claims of them all. Otherwise the search was cut short, and
 // `steps` has just the targets. Both lists are in ascending order.
 pub data Plan { targets: List<Size>, steps: List<Size>, is_shortest: Bool }
-
-// However the map is judged once these claims are rebutted, `stands` says whether the goal stands.
-pub spec fn predicts(attacks: Graph, rebutted: [Size], goal: Int, stands: Bool) -> Bool {
-  every extended: Graph {
-    every rulings: List<Ruling> {
-      if adds_rebuttals(attacks, rebutted, extended) and is_correct(extended, rulings) {
-        has_verdict(rulings, goal, :stands) == stands
-      }
-    }
-  }
-}
 
 spec fn needs_each(attacks: Graph, targets: [Size], goal: Int) -> Bool {
   every at in 0..targets.size {

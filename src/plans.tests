@@ -114,7 +114,7 @@ test "a rebuttal shortens the plan, by one, exactly when it's aimed at a step" (
   plan = find(attacks, 0) else panic("there's no plan")
   expect plan.is_shortest
   for target in 1..40 {
-    next = find(attacks.with_rebuttal(target), 0) else panic("there's no plan")
+    next = find(attacks.with_rebuttals([target]), 0) else panic("there's no plan")
     expect next.is_shortest
     if plan.steps.has(target) {
       expect next.targets.size == plan.targets.size - 1

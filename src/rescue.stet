@@ -2,12 +2,12 @@
 part proofs/rescue
 
 import ./debate { Debate }
-import ./excerpt { Excerpt, Trial }
-import ./graph { Graph, adds_rebuttal, is_closed }
+import ./excerpt { Excerpt, Trial, one_trial_is_enough, record_trial }
+import ./graph { Graph, adds_rebuttals, is_closed }
 import ./judged { Judged }
 import ./notice { Notice }
 import ./plans { Plan }
-import ./verdicts { Ruling, has_verdict, is_correct, judge }
+import ./verdicts { Ruling, has_verdict, is_correct, judge, predicts }
 
 // Returns each claim that a new, unchallenged claim could attack to make the goal stand.
 pub fn targets(map: Judged, goal: Size) -> List<Size> {
@@ -15,7 +15,7 @@ pub fn targets(map: Judged, goal: Size) -> List<Size> {
 
   claim every target in result { target < map.rulings.size }
   claim every target in 0..map.rulings.size {
-    predicts(map.graph, target, goal, result.has(target))
+    predicts(map.graph, [target], goal, result.has(target))
   }
 
   targets_of_each(map, [goal])[0]
@@ -60,15 +60,18 @@ pub fn targets_of_each(map: Judged, goals: [Size]) -> List<List<Size>> {
 pub spec fn lists_targets(attacks: Graph, goal: Int, found: [Size]) -> Bool {
   (every target in found { target < attacks.attackers.size })
     and every target in 0..attacks.attackers.size {
-      predicts(attacks, target, goal, found.has(target))
+      predicts(attacks, [target], goal, found.has(target))
     }
 }
 
 // `found` has just those that have been `tried` and would make the goal stand.
 spec fn has_tried(attacks: Graph, goal: Int, tried: [Size], found: [Size]) -> Bool {
   (every target in found {
-    target < attacks.attackers.size and predicts(attacks, target, goal, true)
-  }) and every target in tried { found.has(target) or predicts(attacks, target, goal, false) }
+    target < attacks.attackers.size and predicts(attacks, [target], goal, true)
+  })
+    and every target in tried {
+      found.has(target) or predicts(attacks, [target], goal, false)
+    }
 }
 
 // What it would take to make a claim stand. A `single` rebuttal could attack any one of its claims.
@@ -79,7 +82,7 @@ pub type Rescue = single(List<Size>) | several(Plan) | impossible
 pub spec fn Rescue.is_right(self, attacks: Graph, goal: Int) -> Bool {
   0 <= goal < attacks.attackers.size
     and (every target in 0..attacks.attackers.size {
-      predicts(attacks, target, goal, self is :single(found) and found.has(target))
+      predicts(attacks, [target], goal, self is :single(found) and found.has(target))
     })
     and match self {
       :single(found) => found.size > 0
@@ -141,17 +144,6 @@ pub fn Rescue.advice(self, source: Debate, goal: Size) -> Notice {
   }
 }
 
-// However the map is judged after a rebuttal of the target, `stands` says whether the goal stands.
-pub spec fn predicts(attacks: Graph, target: Int, goal: Int, stands: Bool) -> Bool {
-  every extended: Graph {
-    every rulings: List<Ruling> {
-      if adds_rebuttal(attacks, target, extended) and is_correct(extended, rulings) {
-        has_verdict(rulings, goal, :stands) == stands
-      }
-    }
-  }
-}
-
 // Each goal has an attacker that hasn't fallen, and only a change upstream of that can fell it.
 // Rebutting a claim that has already fallen changes nothing.
 fn candidates(map: Judged, goals: [Size]) -> List<Size> {
@@ -160,7 +152,7 @@ fn candidates(map: Judged, goals: [Size]) -> List<Size> {
   claim every target in result { target < map.rulings.size }
   claim every at in 0..goals.size {
     every target in 0..map.rulings.size {
-      result.has(target) or predicts(map.graph, target, goals[at], false)
+      result.has(target) or predicts(map.graph, [target], goals[at], false)
     }
   }
 
@@ -169,7 +161,7 @@ fn candidates(map: Judged, goals: [Size]) -> List<Size> {
   prove every at in 0..goals.size {
     every target in 0..map.rulings.size {
       if not region.has(target) or has_verdict(map.rulings, target, :falls) {
-        predicts(map.graph, target, goals[at], false)
+        predicts(map.graph, [target], goals[at], false)
       }
     }
   } by {
@@ -192,34 +184,25 @@ fn would_stand(whole: Graph, behind: Excerpt, target: Size, places: [Size]) -> L
 
   claim result.size == places.size
   claim every at in 0..places.size {
-    predicts(whole, target, behind.indexes[places[at]], result[at])
+    predicts(whole, [target], behind.indexes[places[at]], result[at])
   }
 
   rebutted = behind.place(target)
-  tried = behind.graph.with_rebuttal(rebutted)
+  tried = behind.graph.with_rebuttals([rebutted])
   rulings = judge(tried)
   prove every place in places {
-    predicts(whole, target, behind.indexes[place], has_verdict(rulings, place, :stands))
+    predicts(whole, [target], behind.indexes[place], has_verdict(rulings, place, :stands))
   } by {
-    one_trial_is_enough(whole, behind, rebutted, tried, rulings, place)
+    record_trial(behind.graph, Trial { rebutted: [rebutted], graph: tried, rulings }, place)
+    one_trial_is_enough(
+      whole,
+      behind,
+      [rebutted],
+      [target],
+      place,
+      has_verdict(rulings, place, :stands),
+    )
   }
 
   places.map(place => rulings[place].verdict is :stands)
-}
-
-// Entering an objection rescues the goal exactly when it's aimed at one of the goal's `targets`.
-pub proof fn advice_is_exact(before: Judged, goal: Size, target: Size, after: Judged) {
-  size = before.debate.claims.size
-
-  require goal < size, target < size, before.verdict(goal) is not :stands
-  require after.debate.claims.size == size + 1
-  require every index in 0..size { after.debate.claims[index] == before.debate.claims[index] }
-  require after.debate.claims[size].parent == some(target),
-    after.debate.claims[size].links.is_empty()
-
-  claim if targets(before, goal) returns found {
-    found.has(target) == (after.verdict(goal) is :stands)
-  }
-
-  prove adds_rebuttal(before.graph, target, after.graph)
 }

@@ -1,6 +1,6 @@
 // Which claim the stars are for, and which claims have one.
 import ./debate { Number, is_in_thread }
-import ./graph { adds_rebuttal }
+import ./graph { adds_rebuttals }
 import ./judged { Judged }
 import ./outline { Outline }
 import ./rescue { Rescue }
@@ -106,5 +106,5 @@ pub proof fn objection_follows_stars(shown: Stars, before: Judged, target: Size,
     has_verdict(after.rulings, found.goal, :stands) == found.rescue.has_star(target)
   }
 
-  prove adds_rebuttal(before.graph, target, after.graph)
+  prove adds_rebuttals(before.graph, [target], after.graph)
 }

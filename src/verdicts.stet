@@ -2,7 +2,7 @@
 // the grounded labeling.
 part proofs/verdicts
 
-import ./graph { Graph }
+import ./graph { Graph, adds_rebuttals }
 
 pub table Verdict | mark: Str | verb: Str      | adjective: Str {
   stands          | "✓"       | "stands"       | "standing"
@@ -48,6 +48,17 @@ pub spec fn is_correct(graph: Graph, rulings: [Ruling]) -> Bool {
 pub spec fn all_founded(graph: Graph, rulings: [Ruling]) -> Bool {
   rulings.size == graph.attackers.size and every index in 0..rulings.size {
     is_founded(graph.attackers[index], rulings, rulings[index])
+  }
+}
+
+// However the map is judged once these claims are rebutted, `stands` says whether the goal stands.
+pub spec fn predicts(attacks: Graph, rebutted: [Size], goal: Int, stands: Bool) -> Bool {
+  every extended: Graph {
+    every rulings: List<Ruling> {
+      if adds_rebuttals(attacks, rebutted, extended) and is_correct(extended, rulings) {
+        has_verdict(rulings, goal, :stands) == stands
+      }
+    }
   }
 }
 

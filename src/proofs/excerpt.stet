@@ -2,7 +2,7 @@
 part of excerpt
 
 // The same claims of the excerpt are rebutted in it and in the whole.
-pub spec fn Excerpt.rebuts_alike(self, places: [Size], rebutted: [Size]) -> Bool {
+spec fn Excerpt.rebuts_alike(self, places: [Size], rebutted: [Size]) -> Bool {
   every place in 0..@indexes.size { places.has(place) == rebutted.has(@indexes[place]) }
 }
 
@@ -13,7 +13,56 @@ pub spec fn Trial.is_of(self, attacks: Graph) -> Bool {
   adds_rebuttals(attacks, @rebutted, @graph) and is_correct(@graph, @rulings)
 }
 
-pub proof fn same_verdict(whole: Graph, behind: Excerpt, small: Trial, large: Trial, place: Size) {
+// These rebuttals have been entered and judged in some way, and `stands` is how the goal came out.
+pub spec fn was_tried(attacks: Graph, rebutted: [Size], goal: Int, stands: Bool) -> Bool {
+  any trial: Trial {
+    trial.rebutted == rebutted
+      and trial.is_of(attacks)
+      and has_verdict(trial.rulings, goal, :stands) == stands
+  }
+}
+
+pub proof fn record_trial(attacks: Graph, trial: Trial, goal: Size) {
+  require trial.is_of(attacks)
+
+  claim was_tried(attacks, trial.rebutted, goal, has_verdict(trial.rulings, goal, :stands))
+}
+
+pub proof fn one_trial_is_enough(
+  whole: Graph,
+  behind: Excerpt,
+  places: [Size],
+  targets: [Size],
+  goal: Size,
+  stands: Bool,
+) {
+  require behind.is_of(whole), goal < behind.indexes.size, targets.size == places.size
+  require every at in 0..places.size {
+    places[at] < behind.indexes.size and targets[at] == behind.indexes[places[at]]
+  }
+
+  require was_tried(behind.graph, places, goal, stands)
+
+  claim predicts(whole, targets, behind.indexes[goal], stands)
+
+  prove every trial: Trial {
+    every extended: Graph {
+      every rulings: List<Ruling> {
+        if trial.rebutted == places
+            and trial.is_of(behind.graph)
+            and adds_rebuttals(whole, targets, extended)
+            and is_correct(extended, rulings) {
+          has_verdict(rulings, behind.indexes[goal], :stands)
+            == has_verdict(trial.rulings, goal, :stands)
+        }
+      }
+    }
+  } by {
+    same_verdict(whole, behind, trial, Trial { rebutted: targets, graph: extended, rulings }, goal)
+  }
+}
+
+proof fn same_verdict(whole: Graph, behind: Excerpt, small: Trial, large: Trial, place: Size) {
   require behind.is_of(whole), small.is_of(behind.graph), large.is_of(whole)
   require behind.rebuts_alike(small.rebutted, large.rebutted), place < behind.indexes.size
 
@@ -74,7 +123,7 @@ proof fn settled_in_whole(whole: Graph, behind: Excerpt, small: Trial, large: Tr
 }
 
 // Any other claim has the attackers that it had.
-proof fn rebutted_claim_falls(attacks: Graph, trial: Trial, index: Size) {
+pub proof fn rebutted_claim_falls(attacks: Graph, trial: Trial, index: Size) {
   require trial.is_of(attacks), index < attacks.attackers.size
 
   claim if trial.rebutted.has(index) {

@@ -1,25 +1,10 @@
-// Why one trial of some rebuttals on an excerpt says what they'd do, however they were entered.
+// Why the trials that were made on an excerpt show that a plan works, and needs each of its claims.
 part of plans
-
-// These rebuttals have been entered and judged in some way, and `stands` is how the goal came out.
-spec fn was_tried(attacks: Graph, rebutted: [Size], goal: Int, stands: Bool) -> Bool {
-  any trial: Trial {
-    trial.rebutted == rebutted
-      and trial.is_of(attacks)
-      and has_verdict(trial.rulings, goal, :stands) == stands
-  }
-}
 
 spec fn was_tried_without_each(attacks: Graph, targets: [Size], goal: Int) -> Bool {
   every at in 0..targets.size {
     was_tried(attacks, targets[..at] + targets[at + 1..], goal, false)
   }
-}
-
-proof fn record_trial(attacks: Graph, trial: Trial, goal: Size) {
-  require trial.is_of(attacks)
-
-  claim was_tried(attacks, trial.rebutted, goal, has_verdict(trial.rulings, goal, :stands))
 }
 
 proof fn trials_hold_for_whole(
@@ -55,46 +40,6 @@ proof fn trials_hold_for_whole(
         false,
       )
     }
-  }
-}
-
-proof fn one_trial_is_enough(
-  whole: Graph,
-  behind: Excerpt,
-  places: [Size],
-  targets: [Size],
-  goal: Size,
-  stands: Bool,
-) {
-  require behind.is_of(whole), goal < behind.indexes.size, targets.size == places.size
-  require every at in 0..places.size {
-    places[at] < behind.indexes.size and targets[at] == behind.indexes[places[at]]
-  }
-
-  require was_tried(behind.graph, places, goal, stands)
-
-  claim predicts(whole, targets, behind.indexes[goal], stands)
-
-  prove every trial: Trial {
-    every extended: Graph {
-      every rulings: List<Ruling> {
-        if trial.rebutted == places
-            and trial.is_of(behind.graph)
-            and adds_rebuttals(whole, targets, extended)
-            and is_correct(extended, rulings) {
-          has_verdict(rulings, behind.indexes[goal], :stands)
-            == has_verdict(trial.rulings, goal, :stands)
-        }
-      }
-    }
-  } by {
-    excerpt.same_verdict(
-      whole,
-      behind,
-      trial,
-      Trial { rebutted: targets, graph: extended, rulings },
-      goal,
-    )
   }
 }
 
