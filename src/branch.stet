@@ -1,11 +1,11 @@
-// One branch of the search for a front's shortest plans.
+// One branch of the search for a group's shortest plans.
 //
 // In a tree, what it costs to make a claim stand or fall follows from its attackers' costs. A claim
 // that attacks several others spoils that, since it's paid for once, and can't stand for one of
 // them and fall for another. So does a circle, which seems to settle itself. A branch is priced as
 // if it were a tree, which can only be too hopeful. If its cheapest plans rely on such a claim or
 // such a circle, it's split into branches that don't.
-import ./front { Front }
+import ./groups { Group }
 
 // The price of one rebuttal. It divides well, and a share that's rounded down is only more hopeful.
 const one_rebuttal = 5040
@@ -34,8 +34,8 @@ pub data Cheapest { targets: List<Size>, steps: Set<Size> }
 pub type Finding = too_long | solved(Cheapest) | split(List<Branch>)
 
 // Returns the branch that has every plan.
-pub fn Branch.new(front: Front) -> Branch {
-  roles = front.members.map(member => if member.is_objection {
+pub fn Branch.new(group: Group) -> Branch {
+  roles = group.members.map(member => if member.is_objection {
     assumed_to_fall
   } else {
     Role { may_stand: not member.is_attacked_by_goal, may_fall: true, is_assumed: false }
@@ -44,21 +44,21 @@ pub fn Branch.new(front: Front) -> Branch {
   Branch { roles }
 }
 
-// Looks for plans of at most `longest` claims, in a time that's linear in the front's size.
-pub fn Branch.explore(self, front: Front, longest: Size) -> Finding {
-  (prices, total) = @prices(front)
-  if total > longest * one_rebuttal { :too_long } else { @follow_cheapest(front, prices) }
+// Looks for plans of at most `longest` claims, in a time that's linear in the group's size.
+pub fn Branch.explore(self, group: Group, longest: Size) -> Finding {
+  (prices, total) = @prices(group)
+  if total > longest * one_rebuttal { :too_long } else { @follow_cheapest(group, prices) }
 }
 
 // Also returns a total that no plan of the branch can beat.
-fn Branch.prices(self, front: Front) -> (List<Price>, Int) {
+fn Branch.prices(self, group: Group) -> (List<Price>, Int) {
   var total = 0
   var prices = @roles.map(role => Price {
     to_stand: if role.may_stand { 0 } else { unaffordable },
     to_fall: if role.may_fall { 0 } else { unaffordable },
   })
 
-  for place, member in front.members {
+  for place, member in group.members {
     var stand_cost = 0, fall_cost = one_rebuttal
     for attacker in member.attackers {
       stand_cost += prices[attacker].to_fall
@@ -94,19 +94,19 @@ data Need { place: Size, depth: Size, payer: Size }
 
 // Walks from the objections through all that the cheapest plans rely on. Each payer takes at most
 // one rebuttal, and any of those that are found for it will do.
-fn Branch.follow_cheapest(self, front: Front, prices: [Price]) -> Finding {
+fn Branch.follow_cheapest(self, group: Group, prices: [Price]) -> Finding {
   var pending = List<Need>(), path = List<Size>(), depths = List<Size?>.filled(prices.size, none)
-  for place, member in front.members {
+  for place, member in group.members {
     if member.is_objection { pending.push(Need { place, depth: 0, payer: place }) }
   }
 
   var lowest_by_payer = Map<Size, Size>(), steps = Set<Size>()
   while pending.pop() is some(need) {
     (place, depth) = (need.place, need.depth)
-    member = front.members[place]
+    member = group.members[place]
     fate: Fate = if depth % 2 == 0 { :falls } else { :stands }
     if member.target_count > 1 and not @roles[place].is_assumed {
-      return :split(@split_on_member(front, place, fate))
+      return :split(@split_on_member(group, place, fate))
     }
 
     path.truncate(depth)
@@ -139,14 +139,14 @@ fn Branch.follow_cheapest(self, front: Front, prices: [Price]) -> Finding {
 }
 
 // A plan either gives the member this fate, or does without that. The last branch is tried first.
-fn Branch.split_on_member(self, front: Front, place: Size, fate: Fate) -> List<Branch> {
-  otherwise = if front.members[place].can_be_undecided {
+fn Branch.split_on_member(self, group: Group, place: Size, fate: Fate) -> List<Branch> {
+  otherwise = if group.members[place].can_be_undecided {
     some(@ruling_out(place, fate))
   } else {
-    @assuming(front, place, if fate is :stands { :falls } else { :stands })
+    @assuming(group, place, if fate is :stands { :falls } else { :stands })
   }
 
-  [otherwise, @assuming(front, place, fate)].filter_map(branch => branch)
+  [otherwise, @assuming(group, place, fate)].filter_map(branch => branch)
 }
 
 fn Branch.ruling_out(take self, place: Size, fate: Fate) -> Branch {
@@ -159,13 +159,13 @@ fn Branch.ruling_out(take self, place: Size, fate: Fate) -> Branch {
 }
 
 // Returns none if the branch has already ruled that out.
-fn Branch.assuming(take self, front: Front, place: Size, fate: Fate) -> Branch? {
+fn Branch.assuming(take self, group: Group, place: Size, fate: Fate) -> Branch? {
   if fate is :stands {
     if not @roles[place].may_stand { return none }
     @roles[place] = assumed_to_stand
   }
 
-  for fallen in if fate is :stands { front.members[place].attackers } else { [place] } {
+  for fallen in if fate is :stands { group.members[place].attackers } else { [place] } {
     if not @roles[fallen].may_fall { return none }
     @roles[fallen] = assumed_to_fall
   }

@@ -169,7 +169,7 @@ pub fn Graph.upstream_of(self, starts: [Size]) -> Set<Size> {
   region
 }
 
-// Sorts these claims into groups that no attacks join, even by way of other claims.
+// Sorts these claims into lists that no attacks join, even by way of other claims.
 pub fn Graph.apart(self, indexes: [Size]) -> List<List<Size>> {
   var joined = graphs.UnionFind.new()
   for target, attackers in @attackers {

@@ -6,11 +6,11 @@ part proofs/plans
 
 import ./branch { Branch, Cheapest }
 import ./excerpt { Excerpt, Trial, one_trial_is_enough, record_trial, was_tried }
-import ./front { Front }
+import ./groups { Group }
 import ./graph { Graph, adds_rebuttals, rebuts_in_order }
 import ./verdicts { judge, predicts }
 
-// Each branch that the search splits off costs as much work as its front has claims and attacks.
+// Each branch that the search splits off costs as much work as its group has claims and attacks.
 // Without cross-links, nothing is split.
 const max_work = 5_000_000
 
@@ -66,9 +66,9 @@ fn propose(attacks: Graph, goal: Size, work: Int) -> Plan {
   claim result.is_shortest
     or (was_tried_without_each(attacks, result.targets, goal) and result.steps == result.targets)
 
-  // Each front gets an equal share of the work. What's left then goes to the small ones first.
+  // Each group gets an equal share of the work. What's left then goes to the small ones first.
   var searches =
-    front.split(attacks, goal).sorted_by(each => each.size()).map(each => Search.new(each))
+    groups.split(attacks, goal).sorted_by(each => each.size()).map(each => Search.new(each))
   count = searches.size
   for edit search in searches { search.go_on(work / count) }
 
@@ -85,35 +85,35 @@ fn propose(attacks: Graph, goal: Size, work: Int) -> Plan {
     return Plan { targets, steps: steps.sorted(), is_shortest: true }
   }
 
-  others = searches.flat_map(search => search.front.members.map(member => member.index))
+  others = searches.flat_map(search => search.group.members.map(member => member.index))
   if others.size < few_claims { return try_every_set(attacks, goal, others.sorted()) }
 
   plain = searches.flat_map(search => if search.is_finished() {
     search.best.targets
   } else {
-    search.front.objections()
+    search.group.objections()
   })
 
   needed = trimmed(attacks, goal, targets, plain.sorted())
   Plan { targets: needed, steps: needed, is_shortest: false }
 }
 
-// Once no branch is `pending`, `best` has the front's shortest plans.
-type Search { front: Front, best: Cheapest, pending: List<Branch>, work_done: Int = 0 }
+// Once no branch is `pending`, `best` has the group's shortest plans.
+type Search { group: Group, best: Cheapest, pending: List<Branch>, work_done: Int = 0 }
 
-fn Search.new(take part: Front) -> Search {
-  objections = part.objections()
+fn Search.new(take group: Group) -> Search {
+  objections = group.objections()
   best = Cheapest { targets: objections.sorted(), steps: Set.of(objections) }
-  Search { best, pending: [Branch.new(part)], front: part }
+  Search { best, pending: [Branch.new(group)], group }
 }
 
 fn Search.is_finished(self) -> Bool { @pending.is_empty() }
 
 // Stops early if all its work so far comes to more than `allowed`.
 fn Search.go_on(edit self, allowed: Int) {
-  size = @front.size()
+  size = @group.size()
   while @work_done <= allowed and @pending.pop() is some(next) {
-    match take next.explore(@front, @best.targets.size) {
+    match take next.explore(@group, @best.targets.size) {
       :too_long => {}
       :solved(found) => if found.targets.size < @best.targets.size {
         @best = found
@@ -163,7 +163,7 @@ fn try_every_set(attacks: Graph, goal: Size, candidates: [Size]) -> Plan {
 // Drops claims from a plan until it would fail without any one of those that are left.
 //
 // Dropping one can revive it, and so make another spare. If that goes on for too long, this starts
-// again from the `plain` plan, which for each front has a shortest plan or all the objections.
+// again from the `plain` plan, which for each group has a shortest plan or all the objections.
 // Those have to fall anyway, so one round finds all that are spare.
 fn trimmed(attacks: Graph, goal: Size, plan: [Size], plain: [Size]) -> List<Size> {
   require goal < attacks.size()

@@ -218,9 +218,9 @@ test "a tangle doesn't spoil the plan for sixty objections that one rebuttal wou
   expect plan.targets.size <= 10 and not plan.is_shortest
 }
 
-// The debate with only this front's objections, and with enough unanswered ones after them that no
+// The debate with only this group's objections, and with enough unanswered ones after them that no
 // plan comes from trying every set.
-fn front_alone(size: Size, attacks: [(Size, Size)], members: [Size]) -> Graph {
+fn group_alone(size: Size, attacks: [(Size, Size)], members: [Size]) -> Graph {
   kept = attacks.filter(((from, to)) => to != 0 or members.has(from))
   graph_of(size + few_claims, kept + List.filled_by(few_claims, at => (Size(size + at), Size(0))))
 }
@@ -236,7 +236,7 @@ fn work_needed(attacks: Graph) -> Int {
   low
 }
 
-test "a front that fits in its share of the limit gets its shortest plan, whatever the others need" (
+test "a group that fits in its share of the limit gets its shortest plan, whatever the others need" (
   seed: u64,
 ) {
   set_time_limit(120s)
@@ -254,17 +254,17 @@ test "a front that fits in its share of the limit gets its shortest plan, whatev
   }
 
   whole = graph_of(size, attacks)
-  fronts = front.split(whole, 0).map(each => each.members.map(member => member.index))
-  needs = fronts.map(members => work_needed(front_alone(size, attacks, members)))
+  memberships = groups.split(whole, 0).map(each => each.members.map(member => member.index))
+  needs = memberships.map(members => work_needed(group_alone(size, attacks, members)))
   shortest = find(whole, 0) else panic("there's no plan")
 
-  // These are the limits at which a front just fits in its share, and at which they all just fit.
-  for work in needs.map(need => need * fronts.size) + [max(needs.sum() - 1, 0), needs.sum()] {
+  // These are the limits at which a group just fits in its share, and at which they all just fit.
+  for work in needs.map(need => need * memberships.size) + [max(needs.sum() - 1, 0), needs.sum()] {
     plan = find(whole, 0, work) else panic("there's no plan")
     expect plan.is_shortest == (needs.sum() <= work)
     if plan.is_shortest { expect plan == shortest }
-    for at, members in fronts {
-      if needs[at] * fronts.size > work { continue }
+    for at, members in memberships {
+      if needs[at] * memberships.size > work { continue }
       expect plan.targets.filter(target => members.has(target))
         == shortest.targets.filter(target => members.has(target))
     }

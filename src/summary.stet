@@ -29,10 +29,10 @@ pub fn could_be(map: Judged, text: [u8]) -> Bool {
 
 fn advice_by_goal(map: Judged, goals: [Size]) -> Map<Size, Text> {
   var advice = Map<Size, Text>()
-  for group in map.graph.apart(goals) {
-    for at, found in rescue.targets_of_each(map, group) {
-      advice[group[at]] =
-        advice_paragraphs(map.debate, group[at], Rescue.new(map, group[at], found))
+  for joined in map.graph.apart(goals) {
+    for at, found in rescue.targets_of_each(map, joined) {
+      advice[joined[at]] =
+        advice_paragraphs(map.debate, joined[at], Rescue.new(map, joined[at], found))
     }
   }
 

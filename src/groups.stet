@@ -1,11 +1,11 @@
-// Splits what stands in a goal's way into fronts, which can be planned one at a time.
+// Splits what stands in a goal's way into groups, which can be planned one at a time.
 import graph as graphs
 import ./graph { Graph }
 
-// Some of the goal's objections, and every claim behind them. No attack leads from one front to
+// Some of the goal's objections, and every claim behind them. No attack leads from one group to
 // another. A claim is known here by its place in `members`, which is after those of its attackers,
 // except where it closes a circle.
-pub data Front { members: List<Member> }
+pub data Group { members: List<Member> }
 
 pub data Member {
   // Its index in the map.
@@ -23,13 +23,13 @@ pub data Member {
 }
 
 // The number of claims and attacks.
-pub fn Front.size(self) -> Int { @members.sum(member => 1 + member.attackers.size) }
+pub fn Group.size(self) -> Int { @members.sum(member => 1 + member.attackers.size) }
 
-pub fn Front.objections(self) -> List<Size> {
+pub fn Group.objections(self) -> List<Size> {
   @members.filter(member => member.is_objection).map(member => member.index)
 }
 
-pub fn split(attacks: Graph, goal: Size) -> List<Front> {
+pub fn split(attacks: Graph, goal: Size) -> List<Group> {
   require goal < attacks.size(), not attacks.attackers[goal].has(goal)
 
   behind = graphs.Graph.of(attacks.attackers, (edges, attackers) => {
@@ -49,10 +49,10 @@ pub fn split(attacks: Graph, goal: Size) -> List<Front> {
   }
 
   labels = joined.labels(attacks.size())
-  order.group_by(index => labels[index]).map((_, indexes) => Front.of(attacks, goal, indexes))
+  order.group_by(index => labels[index]).map((_, indexes) => Group.of(attacks, goal, indexes))
 }
 
-fn Front.of(attacks: Graph, goal: Size, indexes: [Size]) -> Front {
+fn Group.of(attacks: Graph, goal: Size, indexes: [Size]) -> Group {
   var places = Map<Size, Size>()
   for place, index in indexes { places[index] = place }
 
@@ -74,5 +74,5 @@ fn Front.of(attacks: Graph, goal: Size, indexes: [Size]) -> Front {
     }
   }
 
-  Front { members }
+  Group { members }
 }
