@@ -66,9 +66,19 @@ fn propose(attacks: Graph, goal: Size, work: Int) -> Plan {
   claim result.is_shortest
     or (was_tried_without_each(attacks, result.targets, goal) and result.steps == result.targets)
 
-  // Each group gets an equal share of the work. What's left then goes to the small ones first.
+  searches = search_each_group(attacks, goal, work)
+  if searches.all(search => search.is_finished()) { return shortest_plan(searches) }
+
+  candidates = searches.flat_map(search => search.group.members.map(member => member.index))
+  if candidates.size < few_claims { return try_every_set(attacks, goal, candidates.sorted()) }
+
+  trimmed_plan(attacks, goal, searches)
+}
+
+// Each group gets an equal share of the work. What's left then goes to the small ones first.
+fn search_each_group(attacks: Graph, goal: Size, work: Int) -> List<Search> {
   var searches =
-    groups.split(attacks, goal).sorted_by(each => each.size()).map(each => Search.new(each))
+    groups.split(attacks, goal).sorted_by(group => group.size()).map(group => Search.new(group))
   count = searches.size
   for edit search in searches { search.go_on(work / count) }
 
@@ -79,22 +89,32 @@ fn propose(attacks: Graph, goal: Size, work: Int) -> Plan {
     work_left = allowed - search.work_done
   }
 
-  targets = searches.flat_map(search => search.best.targets).sorted()
-  if searches.all(search => search.is_finished()) {
-    steps = searches.flat_map(search => search.best.steps.keys())
-    return Plan { targets, steps: steps.sorted(), is_shortest: true }
-  }
+  searches
+}
 
-  others = searches.flat_map(search => search.group.members.map(member => member.index))
-  if others.size < few_claims { return try_every_set(attacks, goal, others.sorted()) }
+fn best_targets(searches: [Search]) -> List<Size> {
+  searches.flat_map(search => search.best.targets).sorted()
+}
 
-  plain = searches.flat_map(search => if search.is_finished() {
+// Joins the plans of searches that have all finished.
+fn shortest_plan(searches: [Search]) -> Plan {
+  steps = searches.flat_map(search => search.best.steps.keys()).sorted()
+  Plan { targets: best_targets(searches), steps, is_shortest: true }
+}
+
+// Makes the most of searches that were cut short.
+fn trimmed_plan(attacks: Graph, goal: Size, searches: [Search]) -> Plan {
+  require goal < attacks.size()
+
+  claim was_tried_without_each(attacks, result.targets, goal) and result.steps == result.targets
+
+  fallback = searches.flat_map(search => if search.is_finished() {
     search.best.targets
   } else {
     search.group.objections()
   })
 
-  needed = trimmed(attacks, goal, targets, plain.sorted())
+  needed = trimmed(attacks, goal, best_targets(searches), fallback.sorted())
   Plan { targets: needed, steps: needed, is_shortest: false }
 }
 
@@ -163,9 +183,9 @@ fn try_every_set(attacks: Graph, goal: Size, candidates: [Size]) -> Plan {
 // Drops claims from a plan until it would fail without any one of those that are left.
 //
 // Dropping one can revive it, and so make another spare. If that goes on for too long, this starts
-// again from the `plain` plan, which for each group has a shortest plan or all the objections.
+// again from the `fallback`, which for each group has a shortest plan or all the objections.
 // Those have to fall anyway, so one round finds all that are spare.
-fn trimmed(attacks: Graph, goal: Size, plan: [Size], plain: [Size]) -> List<Size> {
+fn trimmed(attacks: Graph, goal: Size, plan: [Size], fallback: [Size]) -> List<Size> {
   require goal < attacks.size()
 
   claim was_tried_without_each(attacks, result, goal)
@@ -175,7 +195,7 @@ fn trimmed(attacks: Graph, goal: Size, plan: [Size], plain: [Size]) -> List<Size
     needed = drop_spare_targets(attacks, goal, targets)
     if needed.size == targets.size { return targets }
     rounds += 1
-    targets = if rounds == max_trimming_rounds { plain } else { needed }
+    targets = if rounds == max_trimming_rounds { fallback } else { needed }
   }
 }
 
