@@ -1,7 +1,9 @@
 // The state of the interface, and what the user can do to it. It knows nothing of keys or files.
-import unicode
+import ./comparison { describe_changes }
 import ./debate { Claim, Debate, Direction }
+import ./holding { Held, Purpose }
 import ./judged { Judged }
+import ./lookup
 import ./notice { Notice }
 import ./outline { Outline }
 import ./stars { Stars }
@@ -15,10 +17,6 @@ pub type ExportRequest = unconfirmed | confirmed
 
 // What the text that's being typed is for.
 pub type Prompt = proposal | objection | rewording | search
-
-// A claim that's waiting for the user to choose its target with the cursor.
-pub data Held { index: Size, purpose: Purpose }
-pub type Purpose = move | link | merge
 
 type Version { debate: Frozen<Debate>, selected: Size? }
 
@@ -235,20 +233,9 @@ pub fn App.finish_typing(edit self) {
   }
 }
 
-// Goes to the claim with this number, or else to the next one that has these words.
 fn App.search(edit self, query: Str) {
   index = @selected else return
-  words = unicode.name_key(query)
-  by_number = if query.trim_prefix("#").parse_digits(10) is some(number) {
-    @map.debate.find(number)
-  } else {
-    none
-  }
-
-  found = by_number else @outline.next_where(
-    index,
-    other => unicode.name_key(@map.debate.claims[other].text).contains(words),
-  )
+  found = lookup.find(@map.debate, @outline.value, index, query)
   @notice = if found is none { Notice("No claim matches “{query}”.") } else { Notice() }
   if found is some(next) { @select(next) }
 }
@@ -299,58 +286,21 @@ pub fn App.place(edit self) {
   held = @held else return
   target = @selected else return
   @release()
-  done = match held.purpose {
-    :move => "Moved."
-    :link => if @map.debate.claims[held.index].links.has(target) { "Unlinked." } else { "Linked." }
-    :merge => "Merged {@map.debate.label(held.index)} into {@map.debate.label(target)}."
-  }
-
-  @change(done, (edit draft) => held.apply(edit draft, target))
-}
-
-// Returns the claim to select afterward.
-fn Held.apply(self, edit draft: Debate, target: Size) -> Size {
-  match @purpose {
-    :move => draft.move(@index, target)
-    :link => draft.toggle_link(@index, target)
-    :merge => return draft.merge(@index, target)
-  }
-
-  @index
-}
-
-fn Held.outcome(self, source: Debate, target: Size) -> Debate {
-  var draft = copy source
-  _ = @apply(edit draft, target)
-  draft
+  @change(held.report(@map.debate, target), (edit draft) => held.apply(edit draft, target))
 }
 
 // Says what the last key did, and what Enter would do with a held claim.
 pub fn App.status(self) -> Notice {
-  (some(held), some(target)) = (@held, @selected) else return @notice
+  claim before Held.preview(held, map, target) {
+    @held == some(held) and map == @map.value and @selected == some(target)
+  }
 
-  // A claim can be linked to itself, but a move or a merge has no target until the cursor leaves
-  // it.
-  if held.purpose is not :link and target == held.index { return @notice }
-  preview = @preview(held, target)
+  (some(held), some(target)) = (@held, @selected) else return @notice
+  preview = held.preview(@map.value, target) else return @notice
 
   // Only a search can leave a notice while a claim is held, so there are no changes in it.
   if @notice.start.is_empty() { return preview }
   Notice { ..preview, start: "{@notice.start} {preview.start}" }
-}
-
-// Says what would happen if the held claim were placed on the target.
-fn App.preview(self, held: Held, target: Size) -> Notice {
-  claim before describe_changes(present, previewed) {
-    present == @map.value
-      and if held.outcome(@map.debate, target) returns placed { previewed.debate == placed }
-  }
-
-  draft = held.outcome(@map.debate, target) catch refusal { return Notice(refusal.message) }
-  match describe_changes(@map.value, Judged.new(draft)) {
-    [] => Notice("If you press Enter, no verdict changes.")
-    changes => Notice("If you press Enter, ", changes)
-  }
 }
 
 pub fn App.undo(edit self) {
@@ -428,49 +378,4 @@ fn App.show(edit self, take source: Debate, selected: Size?, done: Str) {
     [] => Notice("{done} No verdict changed.")
     changes => Notice("{done} Now ", changes)
   }
-}
-
-// Says which claims have a different verdict than they had, with proposals first.
-fn describe_changes(before: Judged, after: Judged) -> List<Text> {
-  changed_verdicts(before, after)
-    .sorted_by(index => after.debate.claims[index].parent is not none)
-    .map(index => after.finding(index))
-}
-
-// Returns the index in `after` of each claim that's in both maps, with different verdicts.
-fn changed_verdicts(before: Judged, after: Judged) -> List<Size> {
-  claim every index in result { index < after.rulings.size }
-  claim every now in 0..after.rulings.size {
-    result.has(now) == any was in 0..before.rulings.size {
-      before.debate.claims[was].number == after.debate.claims[now].number
-        and before.rulings[was].verdict != after.rulings[now].verdict
-    }
-  }
-
-  var earlier = Map<debate.Number, verdicts.Verdict>()
-  for index, each in before.debate.claims {
-    invariant every was in 0..index {
-      earlier.get(before.debate.claims[was].number) == some(before.rulings[was].verdict)
-    }
-
-    invariant every number, _ in earlier {
-      any was in 0..index { before.debate.claims[was].number == number }
-    }
-
-    earlier[each.number] = before.verdict(index)
-  }
-
-  var changed = List<Size>()
-  for index, each in after.debate.claims {
-    invariant every now in changed { now < index }
-    invariant every now in 0..index {
-      changed.has(now)
-        == (earlier.get(after.debate.claims[now].number) is some(was)
-          and was != after.rulings[now].verdict)
-    }
-
-    if earlier.get(each.number) is some(was) and was != after.verdict(index) { changed.push(index) }
-  }
-
-  changed
 }
