@@ -1,6 +1,7 @@
 // The state of the interface, and what the user can do to it. It knows nothing of keys or files.
 import ./comparison { describe_changes }
-import ./debate { Claim, Debate, Direction }
+import ./debate { Debate, Direction }
+import ./history { History, Version }
 import ./holding { Held, Purpose }
 import ./judged { Judged }
 import ./lookup
@@ -17,8 +18,6 @@ pub type ExportRequest = unconfirmed | confirmed
 
 // What the text that's being typed is for.
 pub type Prompt = proposal | objection | rewording | search
-
-type Version { debate: Frozen<Debate>, selected: Size? }
 
 pub type App {
   // The state is copied at each key, so its large parts are frozen.
@@ -38,21 +37,20 @@ pub type App {
   // What `r` and `x` ask for can be slow, so it's done once the view has run.
   is_jump_requested: Bool = false,
   pub readonly export_request: ExportRequest? = none,
-  past: List<Version> = [],
-  future: List<Version> = [],
+  history: History = History.new(),
 }
   // What the screen is drawn from is never out of date. A Judged vouches for its own verdicts.
   claim @outline.value.shows(@map.debate.claims)
   claim @stars.are_current(@map.value, @selected)
 
-  // Only `mark_saved` lets main forget that there's work to save.
+  // Only `mark_saved` lets the program forget that there's work to save.
   claim every method except [mark_saved] {
     @is_unsaved or (not old @is_unsaved and @map.debate == old @map.debate)
   }
 
   // Undo always reaches back to the map that was opened. `show` is only the last part of a change.
   claim every method except [show] {
-    oldest(@past, @map.debate) == oldest(old @past, old @map.debate)
+    @history.oldest(@map.debate) == (old @history).oldest(old @map.debate)
   }
 
   // The next free number never goes back, and a Debate's numbers are all below it. So no number is
@@ -65,24 +63,6 @@ pub type App {
   claim every method except [answer_export] {
     if @export_request is some(:confirmed) { old @export_request is some(:confirmed) }
   }
-
-// What undo and redo bring back, which is all of a debate but its next free number.
-spec data Contents { claims: List<Frozen<Claim>>, order: List<Size> }
-
-spec fn contents(source: Debate) -> Contents {
-  Contents { claims: source.claims, order: source.order }
-}
-
-spec fn oldest(past: [Version], present: Debate) -> Contents {
-  contents(if past.is_empty() { present } else { past[0].debate.value })
-}
-
-// Every version that undo and redo can reach, oldest first. The map is the one at `past.size`.
-spec fn App.history(self) -> [Contents] {
-  @past.map(version => contents(version.debate.value))
-    + [contents(@map.debate)]
-    + @future.reversed().map(version => contents(version.debate.value))
-}
 
 pub fn App.new(take source: Debate) -> App {
   claim result.map.debate == old source
@@ -280,7 +260,8 @@ pub fn App.place(edit self) {
 
   // However much it changes, it's one step for undo.
   claim if @map.debate != old @map.debate {
-    @past.size == old @past.size + 1 and @past[old @past.size].debate.value == old @map.debate
+    @history.past.size == old @history.past.size + 1
+      and @history.past[old @history.past.size].debate.value == old @map.debate
   }
 
   held = @held else return
@@ -304,19 +285,19 @@ pub fn App.status(self) -> Notice {
 }
 
 pub fn App.undo(edit self) {
-  claim @history() == (old self).history() and @past.size == max(old @past.size - 1, 0)
+  claim @history.timeline(@map.debate) == (old @history).timeline(old @map.debate)
+  claim @history.past.size == max(old @history.past.size - 1, 0)
 
-  version = @past.pop() else return
-  @future.push(@version())
-  @show(version.restored(@map.debate), version.selected, "Undone.")
+  (source, selected) = @history.undo(@map.debate, @selected) else return
+  @show(source, selected, "Undone.")
 }
 
 pub fn App.redo(edit self) {
-  claim @history() == (old self).history() and @future.size == max(old @future.size - 1, 0)
+  claim @history.timeline(@map.debate) == (old @history).timeline(old @map.debate)
+  claim @history.future.size == max(old @history.future.size - 1, 0)
 
-  version = @future.pop() else return
-  @past.push(@version())
-  @show(version.restored(@map.debate), version.selected, "Redone.")
+  (source, selected) = @history.redo(@map.debate, @selected) else return
+  @show(source, selected, "Redone.")
 }
 
 pub fn App.mark_saved(edit self) {
@@ -326,24 +307,14 @@ pub fn App.mark_saved(edit self) {
   @save_error = none
 }
 
-fn App.version(self) -> Version {
-  Version { debate: Frozen.of(@map.debate), selected: @selected }
-}
-
-// The numbers that have been given since this version stay used.
-fn Version.restored(self, present: Debate) -> Debate {
-  var source = copy @debate.value
-  source.use_numbers_below(present.next_number)
-  source
-}
-
 // Every new change to the debate goes through here. `action` returns the claim to select afterward.
 fn App.change(edit self, done: Str, action: fn(edit Debate) -> Size? fails debate.Refusal) {
   // A change that does anything is one step for undo.
   claim if @map.debate == old @map.debate {
-    @past == old @past and @future == old @future
+    @history == old @history
   } else {
-    @past == old @past + [(old self).version()] and @future.is_empty()
+    @history.past == old @history.past + [Version.new(old @map.debate, old @selected)]
+      and @history.future.is_empty()
   }
 
   var draft = copy @map.debate
@@ -353,8 +324,7 @@ fn App.change(edit self, done: Str, action: fn(edit Debate) -> Size? fails debat
   }
 
   if draft == @map.debate { return }
-  @past.push(@version())
-  @future.clear()
+  @history.record(@map.debate, @selected)
   @show(draft, selected, done)
 }
 
@@ -367,7 +337,7 @@ fn App.change_selected(edit self, done: Str, action: fn(edit Debate, Size) fails
 }
 
 fn App.show(edit self, take source: Debate, selected: Size?, done: Str) {
-  claim @map.debate == old source and @is_unsaved and @past == old @past and @future == old @future
+  claim @map.debate == old source and @is_unsaved and @history == old @history
 
   @outline = Frozen.of(Outline.new(source))
   before = replace(edit @map, Frozen.of(Judged.new(source)))
