@@ -733,7 +733,7 @@ test "Esc and any key do the same together as apart, wherever they're pressed" w
   set_time_limit(120s)
   run_as_written()  // The next test runs the same code with damaged input.
   (before, is_typing) =
-    each(("g", false), ("jMj", false), ("?", false), ("x", false), ("e two", true))
+    each(("g", false), ("jMj", false), ("?", false), ("jMj?", false), ("x", false), ("e two", true))
   key = each(all_keys)
   scenarios.run(main, autostart: false, () => {
     if is_typing and editing_keys.has(key) { return }

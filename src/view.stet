@@ -59,7 +59,7 @@ pub fn show(edit state: App, is_seen: Bool = true) {
     ui.text("Not saved: {reason}", style: Style { color: :red, bold: true })
   }
 
-  if state.held is none { keys.browse(edit state) } else { keys.choose_target(edit state) }
+  keys.handle(edit state)
   ui.key_help()
   match state.mode {
     :browsing => {}

@@ -150,6 +150,13 @@ test "Esc, or Enter on the duplicate itself, merges nothing" {
   expect driver.state.held is none and driver.cursor_label() == "#3"
 }
 
+test "Esc and d together close the help, and delete nothing while a claim is still held" {
+  var driver = Driver.new(entered_twice())
+  driver.press(each("Mjj", "jjMk") + "?\x1bd")
+  expect driver.state.mode is :browsing and driver.state.held is not none
+  expect driver.state.map.debate == entered_twice()
+}
+
 fn rows_shown(driver: Driver) -> Text {
   panel = driver.screen.cut_text("╭ Why").0
   panel.lines().filter_map(row => row.words().first_where(word => word.starts_with("#"))).join(", ")
