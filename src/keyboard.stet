@@ -6,15 +6,13 @@ import extra/tui
 // No sequence begins with this way to write Esc, which is from kitty's protocol.
 const escape = "\x1b[27u"
 
-// What's sent for each Alt key that's kept, and what it's passed on as. Some terminals send Ctrl-H
-// for Backspace.
-const editing_keys: List<(Text, Text)> = [
-  ("\x1bb", "\x1bb"),
-  ("\x1bf", "\x1bf"),
-  ("\x1bd", "\x1bd"),
-  ("\x1b\x7f", "\x1b\x7f"),
-  ("\x1b\x08", "\x1b\x7f"),
-]
+const alt_backspace = "\x1b\x7f"
+
+// Some terminals send Ctrl-H for Backspace.
+const alt_ctrl_h = "\x1b\x08"
+
+// These Alt keys are passed on as they're sent.
+const editing_keys: List<Text> = ["\x1bb", "\x1bf", "\x1bd", alt_backspace]
 
 pub type Keyboard { parser: tui.InputParser }
 
@@ -45,9 +43,11 @@ fn Keyboard.whole_keys(edit self) -> List<u8> {
 }
 
 fn Keyboard.next_key(edit self) -> List<u8>? {
-  for (sent, key) in editing_keys {
-    if @parser.skip_sequence(sent) { return copy key.bytes }
+  for key in editing_keys {
+    if @parser.skip_sequence(key) { return copy key.bytes }
   }
+
+  if @parser.skip_sequence(alt_ctrl_h) { return copy alt_backspace.bytes }
 
   match try @parser.next_without_alt() {
     :key(:escape, :plain) => copy escape.bytes
