@@ -1,6 +1,5 @@
 // These tests run the real main on a simulated machine.
 import file_details
-import extra/tui
 import server/scenarios {
   HostProcess, becomes_true, main_host, read_file, read_file_bytes, remove_file, run_command,
   start_command, wait, write_file,
@@ -9,139 +8,8 @@ import sockets { FakeSignals }
 import system { FakeDisk, FakeEnv, FakeLog, FakeStdin, FakeStdout }
 import unix { FakeTerminal }
 import ./debate { Debate }
-import ./samples { database_json, launch, written }
-
-fn screen(process: HostProcess) -> Text {
-  var pane = tui.Pane.new(80, 24, 0)
-  _ = pane.push(process.terminal_output().bytes)
-  pane.frame(0).text()
-}
-
-// Types the keys, and waits for the screen to show the text.
-fn press(process: HostProcess, keys: Str, expected: Str) {
-  process.type_text(keys)
-  expect becomes_true(2s, () => screen(process).contains(expected))
-}
-
-fn start(name: Str = "map.json") -> HostProcess {
-  process = start_command(name, has_terminal: true)
-  press(process, "", "Map of Objections")
-  process
-}
-
-fn quit(process: HostProcess) {
-  process.type_text("q")
-  expect process.wait_for_exit(1s) == 0
-}
-
-fn saved_outline() -> Text? {
-  written(Debate.from_json(try read_file("map.json"))) catch _ { panic("the file is damaged") }
-}
-
-test "a change is saved as it's made, and the map reopens after a kill" with scenarios {
-  scenarios.run(main, autostart: false, () => {
-    first = start()
-    press(first, "nShip\raWait\r", "✗ #1 Ship")
-    expect becomes_true(1s, () => saved_outline() == "Ship\n  Wait")
-    first.signal(:kill)
-
-    second = start()
-    press(second, "", "✗ #1 Ship")
-    second.type_text("q")
-    expect second.wait_for_exit(1s) == 0
-  })
-}
-
-test "a merge is saved, and the map reopens that way" with scenarios {
-  scenarios.run(main, autostart: false, () => {
-    write_file("map.json", samples.parse("Buy\n  Dear\nRent\n  Costly\n    No").to_json())
-    first = start()
-    press(first, "/costly\rM/dear\r\r", "Merged #4 into #2. Now #1 stands, #2 falls.")
-    quit(first)
-    expect saved_outline() == "Buy\n  Dear >3\n    No\nRent"
-
-    second = start()
-    press(second, "", "✗ #2 Dear → #3")
-    quit(second)
-  })
-}
-
-test "the last change is saved at q or Ctrl-C" with scenarios {
-  (key, exit_code) = each(("q", 0), ("\x03", 130))
-  scenarios.run(main, autostart: false, () => {
-    process = start()
-    process.type_text("nShip\r{key}")
-    expect process.wait_for_exit(1s) == exit_code and saved_outline() == "Ship"
-  })
-}
-
-test "the last change is saved at SIGTERM" with scenarios {
-  scenarios.run(main, autostart: false, () => {
-    process = start()
-    press(process, "nShip\r", "#1 Ship")
-    process.signal(:term)
-    expect process.wait_for_exit(1s) == 143 and saved_outline() == "Ship"
-  })
-}
-
-test "of two copies that edit at once, one saves and the other prints its work" with scenarios {
-  scenarios.run(main, autostart: false, () => {
-    (ann, bob) = (start(), start())
-    ann.type_text("nAnn's\rq")
-    bob.type_text("nBob's\rq")
-    endings = [(ann, "Ann's"), (bob, "Bob's")].map(
-      ((process, text)) => (process.wait_for_exit(1s), process.stdout(), text)
-    )
-    expect endings.any(((code, _, text)) => code == 0 and saved_outline() == text)
-    expect endings.any(
-      ((code, output, text)) => code == 1 and output.contains("\"text\": \"{text}\"")
-    )
-  })
-}
-
-test "a file that someone edits while it's open is left as they wrote it" with scenarios {
-  theirs = each(samples.parse("Theirs").to_json(), "damaged", "")
-  has_saved = each(true, false)
-  scenarios.run(main, autostart: false, () => {
-    write_file("map.json", samples.parse("Ship").to_json())
-    process = start()
-    if has_saved {
-      process.type_text("aWait\r")
-      expect becomes_true(1s, () => saved_outline() == "Ship\n  Wait")
-    }
-
-    write_file("map.json", theirs)
-    press(process, "nMine\r", "Not saved")
-    process.type_text("nAlso mine\rq")
-    expect process.wait_for_exit(1s) == 1 and read_file("map.json") == theirs
-    expect process.stdout().contains(`"text": "Also mine"`)
-  })
-}
-
-test "work that can't be saved outlives a terminal that's closed" with scenarios {
-  scenarios.run(main, autostart: false, () => {
-    process = start()
-    write_file("map.json", samples.parse("Theirs").to_json())
-    press(process, "nMine\r", "Not saved")
-    process.close_output()
-    process.signal(:hup)
-    expect process.wait_for_exit(1s) == 129
-    expect read_file("map.1.unsaved.json") == samples.parse("Mine").to_json()
-  })
-}
-
-test "a save that works in the end leaves no copy, however the program ends" with scenarios {
-  ending = each(unix.SignalKind.term, unix.SignalKind.hup)
-  scenarios.run(main, autostart: false, () => {
-    process = start()
-    main_host().edit_disk(disk => disk.denied = ["map.json"])
-    press(process, "nShip\raWait\r", "Not saved")
-    main_host().edit_disk(disk => disk.denied = [])
-    process.signal(ending)
-    expect process.wait_for_exit(1s) == ending.exit_code() and saved_outline() == "Ship\n  Wait"
-    expect read_file("map.1.unsaved.json") is none
-  })
-}
+import ./program { press, quit, saved_outline, screen, small_map, start }
+import ./samples { database_json, launch }
 
 test "keys that arrive with the end of the input are all taken, even an export" with scenarios {
   scenarios.run(main, autostart: false, () => {
@@ -150,131 +18,6 @@ test "keys that arrive with the end of the input are all taken, even an export" 
     process.close_input()
     expect process.wait_for_exit(1s) == 130 and saved_outline() == "Ship\n  Wait\n    No"
     expect read_file("map.summary.md")?.contains("Proposal #1 stands") == true
-  })
-}
-
-type Obstacle = changed_file | forbidden_file | missing_folder
-
-test "however a save fails and the program ends, the work is in a new file" with scenarios {
-  obstacle = each(Obstacle.all)
-  ending = each("q", "Ctrl-C", "end of input", "SIGTERM", "SIGHUP")
-  scenarios.run(main, autostart: false, () => {
-    write_file("map.1.unsaved.json", "An earlier copy")
-    name = if obstacle is :missing_folder { "gone/map.json" } else { "map.json" }
-    process = start_command(name, has_terminal: true)
-    press(process, "", "Map of Objections")
-    if obstacle is :changed_file { write_file(name, "Theirs") }
-    if obstacle is :forbidden_file { main_host().edit_disk(disk => disk.denied = ["map.json"]) }
-    press(process, "nShip\raWait\r", "Not saved")
-    match ending {
-      "q" => process.type_text("q")
-      "Ctrl-C" => process.type_text("\x03")
-      "end of input" => process.close_input()
-      "SIGTERM" => process.signal(:term)
-      else => process.signal(:hup)
-    }
-
-    expect process.wait_for_exit(1s) == match ending {
-      "SIGTERM" => 143
-      "SIGHUP" => 129
-      else => 1
-    }
-
-    expect read_file("map.2.unsaved.json") == samples.parse("Ship\n  Wait").to_json()
-    expect read_file("map.1.unsaved.json") == "An earlier copy"
-    expect process.stderr().contains("map.2.unsaved.json")
-  })
-}
-
-test "the copy of a map that can't be saved is named after that map" with scenarios {
-  scenarios.run(main, autostart: false, () => {
-    write_file("plans/launch.json", samples.parse("Ship").to_json())
-    process = start("plans/launch.json")
-    theirs = samples.parse("Theirs").to_json()
-    write_file("plans/launch.json", theirs)
-    process.type_text("nMine\rq")
-    expect process.wait_for_exit(1s) == 1 and read_file("plans/launch.json") == theirs
-    expect read_file("launch.1.unsaved.json") == samples.parse("Ship\nMine").to_json()
-    expect process.stderr().contains("a copy of the map is in launch.1.unsaved.json")
-  })
-}
-
-test "a map that can't be written anywhere is still printed" with scenarios {
-  scenarios.run(main, autostart: false, () => {
-    process = start()
-    main_host().edit_disk(disk => disk.free_bytes = 0)
-    process.type_text("nShip\rq")
-    expect process.wait_for_exit(1s) == 1 and process.stdout().contains(`"text": "Ship"`)
-  })
-}
-
-test "an earlier version that someone puts back counts as their change" with scenarios {
-  scenarios.run(main, autostart: false, () => {
-    original = samples.parse("Ship").to_json()
-    write_file("map.json", original)
-    process = start()
-    process.type_text("aWait\r")
-    expect becomes_true(1s, () => saved_outline() == "Ship\n  Wait")
-    write_file("map.json", original)
-    process.type_text("nMine\rq")
-    expect process.wait_for_exit(1s) == 1 and read_file("map.json") == original
-  })
-}
-
-test "a file that's removed while it's open is written again at the next change" with scenarios {
-  scenarios.run(main, autostart: false, () => {
-    write_file("map.json", samples.parse("Ship").to_json())
-    process = start()
-    main_host().edit_disk(disk => disk.files.retain((name, _) => not name.ends_with("map.json")))
-    expect read_file("map.json") is none
-    process.type_text("aWait\rq")
-    expect process.wait_for_exit(1s) == 0 and saved_outline() == "Ship\n  Wait"
-  })
-}
-
-test "an undo and a redo are saved like any other change" with scenarios {
-  scenarios.run(main, autostart: false, () => {
-    process = start()
-    for (keys, expected) in [
-      ("nShip\raWait\r", "Ship\n  Wait"),
-      ("u", "Ship"),
-      ("U", "Ship\n  Wait"),
-    ] {
-      process.type_text(keys)
-      expect becomes_true(1s, () => saved_outline() == expected)
-    }
-
-    process.signal(:kill)
-  })
-}
-
-test "numbers that were undone are still used when the map is reopened" with scenarios {
-  scenarios.run(main, autostart: false, () => {
-    write_file("database.json", database_json)
-    original = run_command("database.json --summary").stdout
-    first = start("database.json")
-    press(first, "nOne\rnTwo\r", "#14 Two")
-    press(first, "uu", "Undone.")
-    quit(first)
-    expect original.contains("12 claims")
-      and run_command("database.json --summary").stdout == original
-
-    second = start("database.json")
-    press(second, "nThree\r", "#15 Three")
-    quit(second)
-  })
-}
-
-test "a new map's first number stays used, though undo has left it empty" with scenarios {
-  scenarios.run(main, autostart: false, () => {
-    first = start()
-    first.type_text("nShip\ru")
-    quit(first)
-
-    second = start()
-    press(second, "", "The map is empty")
-    press(second, "nWait\r", "#2 Wait")
-    quit(second)
   })
 }
 
@@ -291,57 +34,6 @@ test "a number that a summary gives is still used after a kill" with scenarios {
     second = start()
     press(second, "nWait\r", "#2 Wait")
     quit(second)
-  })
-}
-
-test "looking around neither creates a file nor rewrites one" with scenarios {
-  contents: Text? = each(none, some(launch().to_json().replace("\n", "")))
-  scenarios.run(main, autostart: false, () => {
-    if contents is some(text) { write_file("map.json", text) }
-    process = start()
-    process.type_text("Kpgrjkuq")
-    expect process.wait_for_exit(1s) == 0 and read_file("map.json") == contents
-  })
-}
-
-test "a full disk is reported until a save works" with scenarios {
-  scenarios.run(main, autostart: false, () => {
-    process = start()
-    main_host().edit_disk(disk => disk.free_bytes = 0)
-    press(process, "nShip\r", "Not saved")
-    main_host().edit_disk(disk => disk.free_bytes = 1_000_000)
-    expect becomes_true(1s, () => not screen(process).contains("Not saved"))
-    expect saved_outline() == "Ship"
-    process.signal(:kill)
-  })
-}
-
-test "a save that fails halfway isn't mistaken for someone else's change" with scenarios {
-  scenarios.run(main, autostart: false, () => {
-    process = start()
-    main_host().edit_disk(disk => disk.syncs_before_failure = 1)
-    press(process, "nShip\r", "Not saved")
-    main_host().edit_disk(disk => disk.syncs_before_failure = none)
-    process.type_text("aWait\rq")
-    expect process.wait_for_exit(1s) == 0 and saved_outline() == "Ship\n  Wait"
-  })
-}
-
-test "a save that fails halfway is still known as ours after the next one fails" with scenarios {
-  scenarios.run(main, autostart: false, () => {
-    process = start()
-    main_host().edit_disk(disk => disk.syncs_before_failure = 1)
-    press(process, "nShip\r", "Not saved")
-    main_host().edit_disk(disk => {
-      disk.syncs_before_failure = none
-      disk.free_bytes = 0
-    })
-
-    press(process, "aWait\r", "#2 Wait")
-    expect not becomes_true(1s, () => saved_outline() != "Ship")
-    main_host().edit_disk(disk => disk.free_bytes = 1_000_000)
-    process.type_text("q")
-    expect process.wait_for_exit(1s) == 0 and saved_outline() == "Ship\n  Wait"
   })
 }
 
@@ -685,9 +377,6 @@ test "Alt-D edits the prompt, and isn't read as Esc and a deletion" with scenari
   })
 }
 
-// The proposals are #1 and #3, with #2 under #1.
-fn small_map() -> Text { samples.parse("Point 1\n  Point 2\nPoint 3").to_json() }
-
 test "an Esc isn't lost when the next key arrives with it" with scenarios {
   (keys, expected) = each(
     ("\x1baBudget\r", "Point 1\n  Point 2\n  Budget\nPoint 3"),
@@ -753,20 +442,6 @@ test "any keys do the same in one burst as one at a time" (drawn: List<(Bool, u8
 
   scenarios.run(main, autostart: false, () => {
     expect after_bursts([keys.join("")]) == after_bursts(keys)
-  })
-}
-
-test "a crash or a failing disk leaves the old map or the new one" with scenarios {
-  scenarios.run(main, autostart: false, () => {
-    write_file("map.json", samples.parse("Ship").to_json())
-    exit_code = simulate(() => {
-      process = start_command("map.json", has_terminal: true)
-      _ = becomes_true(2s, () => screen(process).contains("#1 Ship"))
-      process.type_text("aWait\rq")
-      process.wait_for_exit(1m)
-    })
-
-    expect saved_outline() == "Ship\n  Wait" or (exit_code != 0 and saved_outline() == "Ship")
   })
 }
 
