@@ -43,6 +43,11 @@ pub fn launch() -> Debate {
     """)
 }
 
+// Each of a long exchange's objections has a star.
+pub fn exchange(objections: Size) -> Debate {
+  parse(List.filled_by(2 * objections, depth => "{"  ".repeat(depth)}a").join("\n"))
+}
+
 // #1 is a proposal, and the list has the numbers that #2, #3 and so on are under.
 pub fn nested(parents: [Size]) -> Debate {
   var built = parse("proposal")

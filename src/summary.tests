@@ -1,5 +1,5 @@
 import ./plain_map { PlainMap, advice, labels, steps_of }
-import ./samples { Step, after_steps, launch, nested, parse, slow_and_dear }
+import ./samples { Step, after_steps, exchange, launch, nested, parse, slow_and_dear }
 
 test "a summary gives each proposal's chain and rescue, and then every verdict" {
   expect markdown(Judged.new(launch())) == """
@@ -158,8 +158,7 @@ test "any summary has each proposal's reasons and rescue, and each claim once" (
 }
 
 test "a summary lists every star, however many there are" {
-  chain = parse(List.filled_by(40, depth => "{"  ".repeat(depth)}a").join("\n"))
-  expect markdown(Judged.new(chain)).contains(
+  expect markdown(Judged.new(exchange(20))).contains(
     "\nTo rescue #1, rebut any one of {labels(List.filled_by(20, at => Size(2 * at + 2)))}.\n"
   )
 }

@@ -3,13 +3,18 @@ import ./debate { Debate }
 import ./driver { Driver }
 import ./judged { Judged }
 import ./plain_map { labels }
-import ./samples { database_json, launch, nested, options, parse, slow_and_dear }
+import ./samples { database_json, exchange, launch, nested, options, parse, slow_and_dear }
 import ./summary
 
-// Each of a long exchange's objections has a star.
-fn exchange(objections: Size) -> Debate {
-  parse(List.filled_by(2 * objections, depth => "{"  ".repeat(depth)}a").join("\n"))
+// Returns the numbers of the claims on the screen whose rows have these words.
+fn rows_shown(driver: Driver, words: Str = "") -> Text {
+  first_panel =
+    driver.screen.cut_text("╰").0.lines().filter_map(line => line.split_text("│").get(1))
+  rows = first_panel.filter(row => row.contains(words))
+  rows.filter_map(row => row.words().first_where(word => word.starts_with("#"))).join(", ")
 }
+
+fn steps_shown(driver: Driver) -> Text { rows_shown(driver, " ☆ a step to rescue #1") }
 
 test "an empty map says how to begin, and has nothing to attack" {
   var driver = Driver.new(Debate.new())
@@ -155,11 +160,6 @@ test "Esc and d together close the help, and delete nothing while a claim is sti
   driver.press(each("Mjj", "jjMk") + "?\x1bd")
   expect driver.state.mode is :browsing and driver.state.held is not none
   expect driver.state.map.debate == entered_twice()
-}
-
-fn rows_shown(driver: Driver) -> Text {
-  panel = driver.screen.cut_text("╭ Why").0
-  panel.lines().filter_map(row => row.words().first_where(word => word.starts_with("#"))).join(", ")
 }
 
 test "a merge brings the replies along, ends the duplicate's pin, and is one step for undo" {
@@ -412,12 +412,6 @@ test "a pin is shown with its goal, at any width and beside any number of stars"
   driver.press("g")
   advice = driver.screen.lines().first_where(line => line.starts_with("★ To rescue #1"))
   expect advice?.ends_with("(Pinned until Esc.)") == true
-}
-
-// Returns the claims on the screen that have a ☆ for #1.
-fn steps_shown(driver: Driver) -> Text {
-  rows = driver.screen.lines().filter(line => line.contains(" ☆ a step to rescue #1"))
-  rows.filter_map(row => row.words().first_where(word => word.starts_with("#"))).join(", ")
 }
 
 test "a plan and its steps follow a change and its undo" {
