@@ -95,8 +95,27 @@ pub const knot = """
   Point 16 >2 >3 >5 >6 >8 >10
   """
 
-// The example that README.md shows, which has 12 claims.
-pub const database_json: [u8] = embed "../examples/database.json"
+// 12 claims, with a cross-link and a circle. Rebutting #4 would rescue #1.
+pub fn database() -> Debate {
+  var built = parse("""
+    Move the orders service to Postgres
+      The migration needs a weekend of downtime
+        Writing to both databases lets us switch, and switch back, while live >6
+          Dual writes drift apart
+      Nobody here has run Postgres
+      There's no way back if it goes wrong
+    Priya ran it for four years
+    Hire a database administrator >9
+    Spend that budget on a managed service >8
+    Archive orders after two years
+      Auditors need seven years of them
+        They can query the archive
+    """)
+
+  // This puts #7 above #6, so that the numbers aren't in the outline's order.
+  built.move(6, 4) catch _ { panic("#5 isn't under #7") }
+  built
+}
 
 // A generated change. Each number picks one of the claims that exist by then.
 pub type Step =

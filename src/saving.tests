@@ -5,7 +5,7 @@ import server/scenarios {
 import unix
 import ./main
 import ./program { press, quit, saved_outline, screen, start }
-import ./samples { database_json, launch }
+import ./samples { database, launch }
 
 // What's saved, and when.
 
@@ -83,7 +83,7 @@ test "the last change is saved at SIGTERM" with scenarios {
 
 test "numbers that were undone are still used when the map is reopened" with scenarios {
   scenarios.run(main.main, autostart: false, () => {
-    write_file("database.json", database_json)
+    write_file("database.json", database().to_json())
     original = run_command("database.json --summary").stdout
     first = start("database.json")
     press(first, "nOne\rnTwo\r", "#14 Two")

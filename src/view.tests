@@ -3,7 +3,7 @@ import ./debate { Debate }
 import ./driver { Driver }
 import ./judged { Judged }
 import ./plain_map { labels }
-import ./samples { database_json, exchange, launch, nested, options, parse, slow_and_dear }
+import ./samples { database, exchange, launch, nested, options, parse, slow_and_dear }
 import ./summary
 
 // Returns the numbers of the claims on the screen whose rows have these words.
@@ -247,7 +247,7 @@ test "a deletion can be undone and redone, until something else changes" {
 }
 
 test "a claim that's redone keeps its number, and one that's undone doesn't free it" {
-  var driver = Driver.new(Debate.from_json(database_json))
+  var driver = Driver.new(database())
   driver.press("/#4\raChecksums catch drift\ruU")
   expect driver.screen.contains("#13 Checksums catch drift")
   driver.press("duu/#7\raShe leaves in March\r")
@@ -415,7 +415,7 @@ test "a pin is shown with its goal, at any width and beside any number of stars"
 }
 
 test "a plan and its steps follow a change and its undo" {
-  var driver = Driver.new(Debate.from_json(database_json))
+  var driver = Driver.new(database())
   driver.press("aIt costs too much\r")
   expect driver.advice_line() == "☆ Rescuing #1 takes 2 rebuttals. Rebut #4, #13."
   expect steps_shown(driver) == "#4, #13"
