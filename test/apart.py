@@ -1,22 +1,10 @@
 #!/usr/bin/env python3
 """Claims that no attack joins to a proposal don't slow its advice, or change it."""
-import os
 import random
-import subprocess
 import sys
-from pathlib import Path
 
 sys.dont_write_bytecode = True
-from helpers import exchange, knot, map_json
-
-
-def summarize(rows):
-    """Also returns the processor's time, which other scripts don't add to."""
-    Path("map.json").write_text(map_json(rows))
-    start = os.times()
-    page = subprocess.check_output([os.environ["PROGRAM"], "map.json", "--summary"], encoding="utf-8", timeout=300)
-    return page, os.times().children_user - start.children_user
-
+from helpers import exchange, knot, summarize
 
 rng = random.Random(160)
 KNOT = knot(rng)

@@ -3,12 +3,11 @@
 import multiprocessing
 import os
 import random
-import subprocess
 import sys
 import termios
 
 sys.dont_write_bytecode = True
-from helpers import Screen, claims_in, exchange, knot
+from helpers import SECONDS_TO_END, Screen, claims_in, exchange, knot, summary_of
 
 LONG = exchange(20000)
 MORE = list(range(17, 116))
@@ -38,7 +37,7 @@ def unsaved_work_is_copied(rows, slow_key, how):
         theirs = screen.map.read_text() + "\n"
         screen.map.write_text(theirs)
         screen.press("nMine\r")
-        screen.wait_until(lambda: b"Not saved" in screen.output)
+        screen.wait_for("Not saved")
         screen.press(slow_key)
         assert screen.end(how) == ["map.1.unsaved.json", "map.json"]
         assert claims_in(screen.folder / "map.1.unsaved.json") == expected
@@ -50,7 +49,7 @@ def an_export_is_cut_short(held, keys):
     with Screen(MANY) as screen:
         summary = screen.folder / "map.summary.md"
         if held == "the same":
-            held = subprocess.check_output([os.environ["PROGRAM"], screen.map, "--summary"], encoding="utf-8")
+            held = summary_of(screen.map)
         if held is not None:
             summary.write_text(held, encoding="utf-8")
 
@@ -64,7 +63,7 @@ def a_change_during_an_export_stops_it():
     with Screen(MANY) as screen:
         screen.press("x")
         screen.map.write_text(screen.map.read_text() + "\n")
-        screen.wait_until(lambda: b"someone" in screen.output)
+        screen.wait_for("someone")
         assert screen.end("term") == ["map.json"]
 
 
@@ -76,7 +75,7 @@ def a_terminal_that_takes_no_output_stops_nothing(is_frozen):
         if is_frozen:
             termios.tcflow(os.open(screen.device, os.O_RDWR | os.O_NOCTTY), termios.TCOOFF)
         screen.child.terminate()
-        screen.child.wait(10)
+        screen.child.wait(SECONDS_TO_END)
         assert claims_in(screen.folder / "map.1.unsaved.json")[1] == ("Point 1 Mine", None)
 
 
@@ -95,8 +94,7 @@ def after_burst(middle, keys, how):
         (screen.folder / "map.summary.md").write_text("My notes")
         screen.press(keys)
         if how == "q":
-            screen.press("q")
-            screen.wait_until(lambda: screen.child.poll() is not None)
+            screen.quit()
         else:
             assert screen.end(how) == ["map.json", "map.summary.md"]
 
