@@ -162,7 +162,7 @@ The order of siblings on the screen is only tested. So are the order of links af
 - After each key, the stars have been found, unless the search for them was cut short. It's only tested that nothing but closing the terminal cuts one short.
 - The stars and the plan are for the pinned claim, or else for the cursor's proposal, unless that stands. No pin is left on a claim that has been rescued, deleted or merged into another.
 - Once the stars have been found, an objection that you enter rescues the claim that they're for exactly when its target had a ★.
-- A preview is for the held claim and the target under the cursor, and Enter makes the very map that it's worked out from. Comparing two maps finds exactly the claims whose verdicts differ.
+- A preview is worked out for the held claim and the target under the cursor, from the very map that Enter makes. Comparing two maps finds exactly the claims whose verdicts differ.
 
 Drawing all this is only tested. So are the wording of the previews, notices and advice, the count of what doesn't fit on a line, and where `r` goes.
 
