@@ -30,9 +30,9 @@ pub fn Stars.goal(self) -> Size? {
 pub spec fn Stars.are_current(self, map: Judged, selected: Size?) -> Bool {
   (if @pin is some(number) { needs_rescue(map, number) })
     and @are_exact(map)
-    and (if @goal() is some(goal) { goal < map.rulings.size })
+    and (if @search is :awaited(goal) { goal < map.rulings.size })
     and every index in 0..map.rulings.size {
-      (@goal() == some(index))
+      ((@search is :found(shown) and shown.goal == index) or @search == :awaited(index))
         == (@is_goal(map, selected, index) and map.rulings[index].verdict is not :stands)
     }
 }

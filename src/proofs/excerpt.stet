@@ -2,7 +2,7 @@
 part of excerpt
 
 // The same claims of the excerpt are rebutted in it and in the whole.
-spec fn Excerpt.rebuts_alike(self, places: [Size], rebutted: [Size]) -> Bool {
+pub spec fn Excerpt.rebuts_alike(self, places: [Size], rebutted: [Size]) -> Bool {
   every place in 0..@indexes.size { places.has(place) == rebutted.has(@indexes[place]) }
 }
 
@@ -62,7 +62,7 @@ pub proof fn one_trial_is_enough(
   }
 }
 
-proof fn same_verdict(whole: Graph, behind: Excerpt, small: Trial, large: Trial, place: Size) {
+pub proof fn same_verdict(whole: Graph, behind: Excerpt, small: Trial, large: Trial, place: Size) {
   require behind.is_of(whole), small.is_of(behind.graph), large.is_of(whole)
   require behind.rebuts_alike(small.rebutted, large.rebutted), place < behind.indexes.size
 
